@@ -1,0 +1,19 @@
+# Notes
+
+## Open questions
+- **What is a false trail for someone who works backward?** Every square can be reached from the start, so a backward trail can never be cut off from it for good. We take a false trail, in either direction, to be a wrong turn that gains nothing: it meets the route again only at squares that the solver has already passed, or never.
+- **How small is a small grid?** We stop at 10 squares a side, the most at which every number is one digit.
+- **What does the beginner's map show,** when no square leads nowhere? It says so, and still shows the false trails.
+
+## Rules that must always hold
+1. Every jump in the key goes in a straight line, and is exactly as long as its square says.
+2. The key goes from the start to the goal, and every other way there takes more jumps.
+3. Every square can be reached from the start.
+4. In a beginner's maze a child is never stuck: the goal can be reached from every square.
+5. The map marks every square that leads nowhere, and no other.
+6. Every maze has a false trail from the start's side, and one for people who work backward.
+
+## Other rules
+- Jumps go along a row or a column. They are never diagonal, and never leave the grid or wrap around it.
+- The goal has no number, so a walk ends when it lands there. Jumping over it doesn't count.
+- Every other square has at least one jump that stays on the grid, so a dead end is always a loop.
