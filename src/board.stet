@@ -1,0 +1,72 @@
+// A grid of numbers, and the jumps that they allow.
+import graph { Graph }
+import random
+
+// Up to this size, every number is one digit.
+pub type Side = Int where 3 <= it <= 10
+
+// Squares are counted from 0, in reading order.
+pub type Square = Size
+
+// How many squares a jump covers.
+pub type Length = Int where 1 <= it <= 9
+
+pub data Grid { rows: Side, columns: Side }
+
+pub const start: Square = 0
+
+pub fn Grid.size(self) -> Size {
+  claim 9 <= result <= 100
+
+  @rows * @columns
+}
+
+pub fn Grid.goal(self) -> Square { @size() - 1 }
+pub fn Grid.row(self, square: Square) -> Size { square / @columns }
+pub fn Grid.column(self, square: Square) -> Size { square % @columns }
+
+// The longest jump from this square that stays on the grid.
+pub fn Grid.longest_jump(self, square: Square) -> Length {
+  require square < @size()
+
+  (row, column) = (@row(square), @column(square))
+  max(max(row, @rows - 1 - row), max(column, @columns - 1 - column))
+}
+
+// The goal is the last square, and the only one without a number.
+pub data Board { grid: Grid, numbers: List<Length> } where numbers.size == grid.goal()
+
+pub fn Board.number(self, square: Square) -> Length? { @numbers.get(square) }
+
+// The rule of the game. Every claim about a maze is stated in terms of this.
+pub fn Board.is_jump(self, from: Square, to: Square) -> Bool {
+  length = @number(from) else return false
+  down = (@grid.row(to) - @grid.row(from)).abs()
+  across = (@grid.column(to) - @grid.column(from)).abs()
+  to < @grid.size() and ((down == 0 and across == length) or (across == 0 and down == length))
+}
+
+// A graph with a node for each square, and an edge for each jump.
+pub fn Board.jumps(self) -> Graph {
+  Graph.filled_by(@grid.size(), (edit edges, square) => {
+    if @number(square) is some(length) {
+      (row, column) = (@grid.row(square), @grid.column(square))
+      if row >= length { edges.add(square - length * @grid.columns) }
+      if column >= length { edges.add(square - length) }
+      if column + length < @grid.columns { edges.add(square + length) }
+      if row + length < @grid.rows { edges.add(square + length * @grid.columns) }
+    }
+  })
+}
+
+// A random number that allows at least one jump from this square.
+pub fn Grid.random_length(self, square: Square, edit rng: random.Rng) -> Length {
+  rng.between(1, @longest_jump(square))
+}
+
+pub fn Board.random(grid: Grid, edit rng: random.Rng) -> Board {
+  Board {
+    grid,
+    numbers: List.filled_by(grid.goal(), square => grid.random_length(square, edit rng)),
+  }
+}
