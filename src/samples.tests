@@ -1,0 +1,20 @@
+// Boards for the tests to share.
+import random
+import ./board { Board, Grid, Length }
+import ./model { Model }
+
+// Reads rows of digits, such as "121 111 11*".
+pub fn board_of(picture: Str) -> Board {
+  rows = picture.words().list()
+  numbers: List<Length> = picture.bytes.filter_map(byte => Length.of(Int(byte) - Int('0')))
+  Board { grid: Grid { rows: rows.size, columns: rows[0].size }, numbers }
+}
+
+pub fn random_board(grid: Grid, seed: u64) -> Board {
+  var rng = random.new(seed)
+  Board.random(grid, edit rng)
+}
+
+pub fn model_of(board: Board) -> Model {
+  Model { columns: board.grid.columns, numbers: board.numbers.map(number => Int(number)) + [0] }
+}
