@@ -1,0 +1,52 @@
+// A board that keeps the spec's promises, with its answers.
+import ./board { Board, Square, start }
+import ./survey { Survey }
+import ./walks { beats_all_others, can_reach, is_walk }
+
+pub type Level = standard | beginner
+
+pub type Maze {
+  pub readonly board: Board,
+  pub readonly level: Level,
+  pub readonly route: List<Square>,
+  pub readonly is_dead_end: List<Bool>,
+}
+  // The route goes from the start to the goal, and each jump is as long as its square says.
+  claim is_walk(@board, @route, start, @board.grid.goal())
+  // Every other way there takes more jumps.
+  claim beats_all_others(@board, @route)
+  // Every square can be reached from the start.
+  claim every square in 0..@board.grid.size() { can_reach(@board, start, square) }
+  // The dead ends are just the squares that lead nowhere.
+  claim @is_dead_end.size == @board.grid.size()
+  claim every square in 0..@is_dead_end.size {
+    @is_dead_end[square] == not can_reach(@board, square, @board.grid.goal())
+  }
+  // A beginner is never stuck.
+  claim if @level is :beginner {
+    every square in 0..@board.grid.size() { can_reach(@board, square, @board.grid.goal()) }
+  }
+
+pub type Flaw = unreached_square | tied_routes | traps_a_beginner
+
+pub fn Maze.of(board: Board, level: Level) -> Maze {
+  claim if succeeds { result.board == board and result.level == level }
+
+  survey = Survey.of(board)
+  from_start = survey.from_start.filter_map(distance => distance)
+  if from_start.size != board.grid.size() { fail Flaw.unreached_square }
+  route = survey.route() else panic("the goal was reached, so there is a route")
+  if survey.tied_count(route) > 0 { fail Flaw.tied_routes }
+  is_dead_end = survey.to_goal.map(distance => distance is none)
+  if level is :beginner and is_dead_end.has(true) { fail Flaw.traps_a_beginner }
+
+  is_confirmed = walks.shows_all_reached(board, from_start)
+    and walks.shows_only_shortest(board, from_start, route)
+    and walks.shows_dead_ends(board, survey.to_goal)
+  if not is_confirmed { panic("the survey of a board was wrong") }
+
+  Maze { board, level, route, is_dead_end }
+}
+
+pub fn Maze.jump_count(self) -> Int { @route.size - 1 }
+pub fn Maze.dead_end_count(self) -> Size { @is_dead_end.count(is_dead => is_dead) }
