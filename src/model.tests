@@ -47,3 +47,32 @@ pub fn Model.shortest_routes(self) -> List<List<Int>> {
 
   walks.filter(walk => walk.last() == @goal())
 }
+
+// The squares that a solver can go on to, who may be working backward from the goal.
+pub fn Model.choices(self, square: Int, is_backward: Bool) -> List<Int> {
+  if not is_backward { return @landings(square) }
+  List.filled_by(@numbers.size, other => other).filter(other => @landings(other).has(square))
+}
+
+// The fork and the depth of each wrong turn that goes on for two jumps or more, and gains nothing.
+pub fn Model.false_trails(self, route: [Int], is_backward: Bool) -> List<(Int, Int)> {
+  way = if is_backward { route.reversed() } else { copy route }
+  var trails = List<(Int, Int)>()
+  for fork in 0..way.size - 1 {
+    for turn in @choices(way[fork], is_backward) {
+      var wave: List<Int> = [turn], seen = Set<Int>(), depth = 0
+      loop {
+        fresh = Set.of(wave).keys().filter(square => not seen.has(square) and not way.has(square))
+        seen.extend(wave)
+        if fresh.is_empty() { break }
+        wave = fresh.flat_map(square => @choices(square, is_backward))
+        depth += 1
+      }
+
+      gains = way[fork + 1..].any(square => seen.has(square))
+      if depth >= 2 and not gains { trails.push((fork, depth)) }
+    }
+  }
+
+  trails
+}
