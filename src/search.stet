@@ -1,0 +1,59 @@
+// Makes a maze by simulated annealing: it keeps changing one number, and undoes most of the changes
+// that make the puzzle worse.
+import parallel
+import random
+import ./board { Board, Grid }
+import ./maze { Level, Maze }
+import ./rating { rate }
+
+pub type Changes = Int where it >= 1, "has to be at least 1"
+
+// The same recipe always makes the same maze.
+pub data Recipe { grid: Grid, level: Level, seed: u64, changes: Changes }
+
+// This many boards are tuned side by side, however many cores there are, and the best one is kept.
+const board_count = 4
+
+// A change that loses this many points is kept about one time in three.
+const first_temperature = 50.0
+const last_temperature = 8.0
+
+data Candidate { board: Board, merit: Int }
+
+// Returns none if every board that it tried had a fault.
+pub fn make_maze(recipe: Recipe) -> Maze? {
+  claim if result is some(made) { made.level == recipe.level }
+
+  candidates = parallel.filled_by(board_count, index => tune(recipe, index))
+  best = try candidates.filter_map(found => found).max_by(found => found.merit)
+  Maze.of(best.board, recipe.level) catch _ { panic("a board with no faults broke a rule") }
+}
+
+// Returns the best faultless board that it passed through.
+fn tune(recipe: Recipe, index: Int) -> Candidate? {
+  var rng = random.stream(recipe.seed, index)
+  var board = Board.random(recipe.grid, edit rng)
+  var score = rate(board, recipe.level).score(), best: Candidate? = none
+  for change in 0..recipe.changes {
+    square = rng.below(board.numbers.size)
+    previous = replace(edit board.numbers[square], recipe.grid.random_length(square, edit rng))
+    if board.numbers[square] == previous { continue }
+
+    rated = rate(board, recipe.level)
+    is_beaten = best is some(leader) and leader.merit >= rated.merit
+    if rated.faults == 0 and not is_beaten { best = Candidate { board, merit: rated.merit } }
+
+    gain = F64(rated.score() - score)
+    if rng.float() < (gain / temperature(F64(change) / F64(recipe.changes))).exp() {
+      score = rated.score()
+    } else {
+      board.numbers[square] = previous
+    }
+  }
+
+  best
+}
+
+fn temperature(progress: F64) -> F64 {
+  first_temperature + (last_temperature - first_temperature) * progress
+}

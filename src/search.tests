@@ -1,0 +1,54 @@
+import ./board { Length }
+import ./samples { model_of }
+
+fn expect_good_maze(recipe: Recipe) {
+  made = make_maze(recipe) else panic("no maze was found")
+  model = model_of(made.board)
+  route = made.route.map(square => Int(square))
+  expect made.board.grid == recipe.grid
+  expect model.shortest_routes() == [route]
+  expect model.reached_from(0).size == recipe.grid.size()
+  expect model.dead_ends().is_empty() == (recipe.level is :beginner)
+  expect model.false_trails(route, is_backward: false).size > 0
+  expect model.false_trails(route, is_backward: true).size > 0
+  for square in 0..model.goal() { expect model.landings(square).size > 0 }
+}
+
+test "the model accepts the mazes, whatever their shape" {
+  grid = each(
+    Grid { rows: 3, columns: 4 },
+    Grid { rows: 4, columns: 4 },
+    Grid { rows: 10, columns: 3 },
+    Grid { rows: 5, columns: 7 },
+    Grid { rows: 8, columns: 8 },
+  )
+  expect_good_maze(Recipe { grid, level: each(Level.all), seed: each(1, 2), changes: 4000 })
+}
+
+fn six_by_six(seed: u64, changes: Changes) -> Maze? {
+  make_maze(Recipe { grid: Grid { rows: 6, columns: 6 }, level: :standard, seed, changes })
+}
+
+test "tuning makes a long route, with a deep trap in the first half from each end" {
+  made = six_by_six(each(1, 2, 3), 20_000) else panic("no maze was found")
+  expect made.jump_count() >= 12
+  for is_backward in [false, true] {
+    trails = model_of(made.board).false_trails(made.route.map(square => Int(square)), is_backward)
+    expect trails.any(((fork, depth)) => fork < made.jump_count() / 2 and depth >= 4)
+  }
+}
+
+test "a seed repeats its maze, and another seed makes another" {
+  expect six_by_six(1, 2000)?.board == six_by_six(1, 2000)?.board
+  expect six_by_six(1, 2000)?.board != six_by_six(2, 2000)?.board
+}
+
+test "a search that is too short gives up" { expect six_by_six(1, 1) is none }
+
+test "no 3 by 3 board suits a beginner" {
+  grid = Grid { rows: 3, columns: 3 }
+  for bits in 0..256 {
+    numbers: List<Length> = List.filled_by(8, square => 1 + ((bits >> square) & 1))
+    expect rate(Board { grid, numbers }, :beginner).faults > 0
+  }
+}
