@@ -1,0 +1,47 @@
+// A maze in words, for the terminal and for the captions of the pictures.
+import ./board { Grid, Square }
+import ./maze { Maze }
+import ./search { Recipe }
+
+pub fn column_name(column: Size) -> Str { "ABCDEFGHIJ"[column..=column] }
+
+// Squares are named as in a spreadsheet, so the start is A1.
+pub fn square_name(grid: Grid, square: Square) -> Text {
+  "{column_name(grid.column(square))}{grid.row(square) + 1}"
+}
+
+// The command line that makes this maze again.
+pub fn command(recipe: Recipe) -> Text {
+  level = if recipe.level is :beginner { " --beginner" } else { "" }
+  size = "--rows {recipe.grid.rows} --columns {recipe.grid.columns}"
+  "rabbit-jumps {size}{level} --seed {recipe.seed} --changes {recipe.changes}"
+}
+
+pub fn summary(made: Maze, recipe: Recipe) -> Text {
+  grid = made.board.grid
+  route = made.route.map(square => square_name(grid, square))
+  var dead_ends = List<Text>()
+  for square, is_dead_end in made.is_dead_end {
+    if is_dead_end { dead_ends.push(square_name(grid, square)) }
+  }
+
+  """
+    {number_table(made)}
+
+    Route ({made.jump_count()} jumps): {route.join(" ")}
+    Dead ends: {if dead_ends.is_empty() { "none" } else { dead_ends.join(" ") }}
+    Made by: {command(recipe)}
+    """
+}
+
+fn number_table(made: Maze) -> Text {
+  grid = made.board.grid
+  var text = "  "
+  for column in 0..grid.columns { text += "  {column_name(column)}" }
+  for square in 0..grid.size() {
+    if grid.column(square) == 0 { text += "\n" + "{grid.row(square) + 1}".pad_start(2) }
+    text += if made.board.number(square) is some(number) { "  {number}" } else { "  *" }
+  }
+
+  text
+}
