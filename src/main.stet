@@ -1,11 +1,14 @@
 import cli
 import io
 import ./board { Grid, Side }
+import ./maze { Maze }
+import ./plan
 import ./search { Changes, Recipe }
 import ./wording
 
 // Makes a maze where each square's number says how many squares to hop in a straight line.
 data Options {
+  out: cli.File?,              // also save the pictures in this folder
   rows: Side = 6,              // how many squares down
   columns: Side = 6,           // how many squares across
   beginner: Bool,              // keep the goal reachable from every square
@@ -13,7 +16,7 @@ data Options {
   changes: Changes = 200_000,  // how many changes of a number to try on each board
 }
 
-Options is cli.Cli
+Options is cli.Cli { out as "-o --out FOLDER" }
 
 // A seed that is picked for the user is short enough to copy from a printed sheet.
 const picked_seed_count = 1_000_000
@@ -27,6 +30,11 @@ fn Options.recipe(self) -> Recipe {
   }
 }
 
+fn save_pictures(folder: Path, made: Maze, recipe: Recipe) {
+  io.make_folders(folder)
+  io.save("{folder}/plan.svg", plan.draw(made.board).svg(recipe))
+}
+
 fn main() -> u8 {
   options = cli.read<Options>("rabbit-jumps") catch e { return cli.report(e) }
   recipe = options.recipe()
@@ -34,6 +42,10 @@ fn main() -> u8 {
     1,
     "rabbit-jumps: no maze was found. Try more --changes, or a larger grid.",
   )
+
+  if options.out is some(folder) {
+    save_pictures(folder.path(), made, recipe) catch e { return io.report(3, "rabbit-jumps: {e}") }
+  }
 
   Console.print(wording.summary(made, recipe))
   0

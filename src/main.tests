@@ -1,6 +1,7 @@
 // These tests run the real main on a simulated machine.
-import server/scenarios { CommandResult, run_command }
+import server/scenarios { CommandResult, read_file, run_command, write_file }
 import ./model { Model }
+import ./reading { drawn_model }
 
 fn with_tool(scene: fn()) { scenarios.run(main, autostart: false, scene) }
 
@@ -54,5 +55,25 @@ test "a number that is out of range is refused" with scenarios {
     arguments = each("--rows 2", "--columns 11", "--changes 0", "--seed -1", "--seed carrot")
     run = run_command(arguments)
     expect run.exit_code == 2 and run.stdout == "" and run.stderr.contains(arguments.cut(' ').0)
+  })
+}
+
+fn picture(name: Str) -> Text {
+  read_file("yard/{name}.svg") else panic("a picture is missing")
+}
+
+test "the pictures show the printed grid" with scenarios {
+  with_tool(() => {
+    run = run_command("--rows 5 --columns 4 --seed 3 --changes 2000 --out yard")
+    expect drawn_model(picture("plan")) == read_printed_grid(run.stdout, 5)
+  })
+}
+
+test "pictures that can't be saved are reported" with scenarios {
+  with_tool(() => {
+    write_file("yard", "not a folder")
+    run = run_command("--rows 4 --columns 4 --seed 3 --changes 2000 --out yard")
+    expect run.exit_code == 3 and run.stdout == "" and run.stderr.contains("yard")
+    expect read_file("yard") == "not a folder"
   })
 }

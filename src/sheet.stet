@@ -1,0 +1,116 @@
+// What the pictures have in common: the page, the squares, the rabbit and the carrot. A square is
+// 100 units wide, and the grid's top left corner is at the origin.
+import markup
+import ./board { Board, Grid, Square, start }
+import ./search { Recipe }
+import ./wording
+
+pub const square_width = 100
+pub const line_height = 28
+pub const ink = "#2b2a33"
+
+const margin = 60
+const heading_height = 130
+const min_text_width = 600
+
+const rabbit: Html = embed "art/rabbit.html"
+const carrot: Html = embed "art/carrot.html"
+
+pub data Sheet {
+  title: Text,
+  subtitle: Text,
+  drawing: Html,
+  // These go below the grid, in as many columns of this width as fit. Each is drawn to the right
+  // of its own origin.
+  notes: List<Html>,
+  note_width: Int = min_text_width,
+}
+
+pub fn Sheet.svg(self, recipe: Recipe) -> Text {
+  grid = recipe.grid
+  text_width = max(grid.columns * square_width, min_text_width)
+  left = (grid.columns * square_width - text_width) / 2
+  notes_top = grid.rows * square_width + 40
+  note_rows = @notes.size.ceil_div(text_width / @note_width)
+  footer = notes_top + note_rows * line_height + 16
+  (width, height) = (text_width + 2 * margin, heading_height + footer + 30)
+
+  var notes = List<Html>()
+  for i, note in @notes {
+    notes.push(
+      placed(left + i / note_rows * @note_width, notes_top + i % note_rows * line_height, note)
+    )
+  }
+
+  page: Html = """
+    <svg xmlns="http://www.w3.org/2000/svg" viewBox="0 0 {width} {height}" width="{width}" height="{height}" font-family="Helvetica, Arial, sans-serif" fill="{ink}">
+    <title>{@title}</title>
+    <rect width="{width}" height="{height}" fill="white"/>
+    <g transform="translate({margin - left} {heading_height})">
+    <text x="{left}" y="-80" font-size="30" font-weight="bold">{@title}</text>
+    <text x="{left}" y="-52" font-size="16">{@subtitle}</text>
+    <g font-size="16" text-anchor="middle" fill="#6f6c78">{edge_labels(grid)}</g>
+    {@drawing}
+    <g font-size="15">{notes}</g>
+    <text x="{left}" y="{footer}" font-size="12" fill="#6f6c78">{wording.command(recipe)}</text>
+    </g>
+    </svg>
+    """
+  page.xml() + "\n"
+}
+
+fn placed(x: Int, y: Int, content: Html) -> Html {
+  "<g transform=\"translate({x} {y})\">{content}</g>\n"
+}
+
+fn edge_labels(grid: Grid) -> List<Html> {
+  var labels = List<Html>()
+  for column in 0..grid.columns {
+    labels.push(placed(middle(column), -12, "<text>{wording.column_name(column)}</text>"))
+  }
+
+  for row in 0..grid.rows {
+    labels.push(placed(-20, middle(row) + 6, "<text>{row + 1}</text>"))
+  }
+
+  labels
+}
+
+// Where the middle of this row or column is.
+pub fn middle(index: Size) -> Int { index * square_width + square_width / 2 }
+
+pub data Paint { fill: Str, number: Str = ink }
+
+// Draws every square with its number.
+pub fn squares(board: Board, font_size: Int, paint_of: fn(Square) -> Paint) -> Html {
+  grid = board.grid
+  var drawn = List<Html>()
+  for square in 0..grid.size() {
+    paint = paint_of(square)
+    face = match board.number(square) {
+      none => carrot
+      some(number) if square == start => Html.join([rabbit, digit(number, 36, ink, y: 22)])
+      some(number) => digit(number, font_size, paint.number)
+    }
+
+    tile: Html = """
+      <rect class="square" x="-48" y="-48" width="96" height="96" rx="10" fill="{paint.fill}"/>{face}
+      """
+    drawn.push(placed(middle(grid.column(square)), middle(grid.row(square)), tile))
+  }
+
+  Html.join(drawn)
+}
+
+fn digit(number: Int, font_size: Int, color: Str, y: Int = 0) -> Html {
+  """
+    <text y="{y + font_size * 35 / 100}" font-size="{font_size}" font-weight="bold" text-anchor="middle" fill="{color}">{number}</text>
+    """
+}
+
+// A note that says what a square of this color is.
+pub fn swatch_note(fill: Str, meaning: Str) -> Html {
+  """
+    <rect y="-11" width="22" height="22" rx="4" fill="{fill}"/><text x="32" y="5">{meaning}</text>
+    """
+}
