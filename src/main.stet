@@ -1,6 +1,7 @@
 import cli
 import io
 import ./board { Grid, Side }
+import ./key
 import ./maze { Maze }
 import ./plan
 import ./search { Changes, Recipe }
@@ -33,6 +34,7 @@ fn Options.recipe(self) -> Recipe {
 fn save_pictures(folder: Path, made: Maze, recipe: Recipe) {
   io.make_folders(folder)
   io.save("{folder}/plan.svg", plan.draw(made.board).svg(recipe))
+  io.save("{folder}/key.svg", key.draw(made).svg(recipe))
 }
 
 fn main() -> u8 {

@@ -18,11 +18,7 @@ pub fn tiles(svg: Str) -> List<Tile> {
 }
 
 fn tile(group: Str) -> Tile? {
-  digit = if group.cut_text("</text></g>") is (before, some(_)) {
-    before.last_bytes(1)
-  } else {
-    "0"
-  }
+  digit = between(group, "class=\"number\">", "<") else "0"
 
   Tile {
     x: try (try between(group, "(", " ")).to_int(),
@@ -35,4 +31,38 @@ fn tile(group: Str) -> Tile? {
 pub fn drawn_model(svg: Str) -> Model {
   all = tiles(svg)
   Model { columns: all.count(one => one.y == all[0].y), numbers: all.map(one => one.number) }
+}
+
+// The point that follows each `marker`, such as the one where a path begins.
+pub fn points_after(svg: Str, marker: Str) -> List<(F64, F64)> {
+  svg.split_text(marker).list()[1..].map(rest => {
+    [x, y, ..] = rest.first_bytes(20).replace(")", " ").words().filter_map(word => word.to_float())
+      else panic("a point can't be read")
+    (x, y)
+  })
+}
+
+pub data DrawnArc { number: Int, from: Int, to: Int, color: Text }
+
+// The arcs that have a badge, each with the squares that its tail and its tip lie in.
+pub fn drawn_arcs(svg: Str) -> List<DrawnArc> {
+  all = tiles(svg)
+  tails = points_after(svg, "class=\"arc\" d=\"M")
+  tips = points_after(svg, "class=\"head\" d=\"M")
+  var found = List<DrawnArc>()
+  for i, badge in svg.split_text("class=\"badge\"").list()[1..] {
+    found.push(DrawnArc {
+      number: between(badge, "fill=\"white\">", "<")?.to_int() else panic("a badge has no number"),
+      from: square_at(all, tails[i]),
+      to: square_at(all, tips[i]),
+      color: between(badge, "fill=\"", "\"") else panic("a badge has no color"),
+    })
+  }
+
+  found
+}
+
+fn square_at(all: [Tile], point: (F64, F64)) -> Int {
+  all.find_where(one => (F64(one.x) - point.0).abs() < 48.0 and (F64(one.y) - point.1).abs() < 48.0)
+    else panic("an arc ends outside every square")
 }

@@ -1,7 +1,9 @@
 // Boards for the tests to share.
 import random
 import ./board { Board, Grid, Length }
+import ./maze { Level, Maze }
 import ./model { Model }
+import ./search { Recipe }
 
 // Reads rows of digits, such as "121 111 11*".
 pub fn board_of(picture: Str) -> Board {
@@ -17,4 +19,15 @@ pub fn random_board(grid: Grid, seed: u64) -> Board {
 
 pub fn model_of(board: Board) -> Model {
   Model { columns: board.grid.columns, numbers: board.numbers.map(number => Int(number)) + [0] }
+}
+
+pub const shapes = [
+  Grid { rows: 3, columns: 8 },
+  Grid { rows: 5, columns: 4 },
+  Grid { rows: 7, columns: 7 },
+]
+
+pub fn quick_maze(grid: Grid, level: Level) -> (Maze, Recipe) {
+  recipe = Recipe { grid, level, seed: 5, changes: 4000 }
+  (search.make_maze(recipe) else panic("no maze was found"), recipe)
 }

@@ -5,9 +5,12 @@ import ./board { Board, Grid, Square, start }
 import ./search { Recipe }
 import ./wording
 
-pub const square_width = 100
-pub const line_height = 28
-pub const ink = "#2b2a33"
+const square_width = 100
+const line_height = 28
+const ink = "#2b2a33"
+
+// Where the middles of the row and column labels are.
+pub const label_line = -20
 
 const margin = 60
 const heading_height = 130
@@ -66,11 +69,13 @@ fn placed(x: Int, y: Int, content: Html) -> Html {
 fn edge_labels(grid: Grid) -> List<Html> {
   var labels = List<Html>()
   for column in 0..grid.columns {
-    labels.push(placed(middle(column), -12, "<text>{wording.column_name(column)}</text>"))
+    labels.push(
+      placed(middle(column), label_line + 6, "<text>{wording.column_name(column)}</text>")
+    )
   }
 
   for row in 0..grid.rows {
-    labels.push(placed(-20, middle(row) + 6, "<text>{row + 1}</text>"))
+    labels.push(placed(label_line, middle(row) + 6, "<text>{row + 1}</text>"))
   }
 
   labels
@@ -104,7 +109,7 @@ pub fn squares(board: Board, font_size: Int, paint_of: fn(Square) -> Paint) -> H
 
 fn digit(number: Int, font_size: Int, color: Str, y: Int = 0) -> Html {
   """
-    <text y="{y + font_size * 35 / 100}" font-size="{font_size}" font-weight="bold" text-anchor="middle" fill="{color}">{number}</text>
+    <text y="{y + font_size * 35 / 100}" font-size="{font_size}" font-weight="bold" text-anchor="middle" fill="{color}" class="number">{number}</text>
     """
 }
 

@@ -1,0 +1,46 @@
+// The answer key: the shortest route as numbered arcs, and the same in words.
+import markup
+import ./arcs { Arc }
+import ./board { Board, Grid }
+import ./maze { Maze }
+import ./sheet { Paint, Sheet }
+import ./wording { square_name }
+
+const on_route = Paint { fill: "#fdeeba" }
+const off_route = Paint { fill: "#f1f0f3", number: "#98959f" }
+
+// Arcs take these in turn, which makes one easier to follow where it crosses another.
+const colors: [Str; 5] = ["#c62f3b", "#1c69b8", "#22803f", "#8440b0", "#b85c00"]
+
+pub fn draw(made: Maze) -> Sheet {
+  jumps = arcs.along(made.route, i => colors[i % colors.size])
+  squares = sheet.squares(made.board, 36, square => if made.route.has(square) {
+    on_route
+  } else {
+    off_route
+  })
+
+  Sheet {
+    title: "The key",
+    subtitle: "The rabbit gets there in {made.jump_count()} jumps. Every other way takes more.",
+    drawing: "{squares}{arcs.draw(made.board.grid, jumps)}",
+    notes: jumps.map(jump => instruction(made.board, jump)),
+    note_width: 200,
+  }
+}
+
+fn instruction(board: Board, jump: Arc) -> Html {
+  length = board.number(jump.from) else panic("no jump leaves the goal")
+  (from, to) = (square_name(board.grid, jump.from), square_name(board.grid, jump.to))
+  """
+    <text x="20" y="5" text-anchor="end" font-weight="bold" fill="{jump.color}">{jump.number}</text><text x="32" y="5">{from}, {length} {heading(board.grid, jump)} to {to}</text>
+    """
+}
+
+fn heading(grid: Grid, jump: Arc) -> Str {
+  if grid.row(jump.from) == grid.row(jump.to) {
+    if jump.to > jump.from { "right" } else { "left" }
+  } else {
+    if jump.to > jump.from { "down" } else { "up" }
+  }
+}
