@@ -3,11 +3,8 @@ import markup
 import ./arcs { Arc }
 import ./board { Board, Grid }
 import ./maze { Maze }
-import ./sheet { Paint, Sheet }
+import ./sheet { Sheet, off_route, on_route }
 import ./wording { square_name }
-
-const on_route = Paint { fill: "#fdeeba" }
-const off_route = Paint { fill: "#f1f0f3", number: "#98959f" }
 
 // Arcs take these in turn, which makes one easier to follow where it crosses another.
 const colors: [Str; 5] = ["#c62f3b", "#1c69b8", "#22803f", "#8440b0", "#b85c00"]

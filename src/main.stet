@@ -5,11 +5,12 @@ import ./key
 import ./maze { Maze }
 import ./plan
 import ./search { Changes, Recipe }
+import ./trap_map
 import ./wording
 
 // Makes a maze where each square's number says how many squares to hop in a straight line.
 data Options {
-  out: cli.File?,              // also save the pictures in this folder
+  out: cli.File?,              // also save plan.svg, key.svg and map.svg in this folder
   rows: Side = 6,              // how many squares down
   columns: Side = 6,           // how many squares across
   beginner: Bool,              // keep the goal reachable from every square
@@ -35,6 +36,7 @@ fn save_pictures(folder: Path, made: Maze, recipe: Recipe) {
   io.make_folders(folder)
   io.save("{folder}/plan.svg", plan.draw(made.board).svg(recipe))
   io.save("{folder}/key.svg", key.draw(made).svg(recipe))
+  io.save("{folder}/map.svg", trap_map.draw(made).svg(recipe))
 }
 
 fn main() -> u8 {

@@ -65,7 +65,7 @@ fn picture(name: Str) -> Text {
 test "the pictures show the printed grid" with scenarios {
   with_tool(() => {
     run = run_command("--rows 5 --columns 4 --seed 3 --changes 2000 --out yard")
-    expect drawn_model(picture(each("plan", "key"))) == read_printed_grid(run.stdout, 5)
+    expect drawn_model(picture(each("plan", "key", "map"))) == read_printed_grid(run.stdout, 5)
   })
 }
 

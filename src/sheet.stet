@@ -86,6 +86,9 @@ pub fn middle(index: Size) -> Int { index * square_width + square_width / 2 }
 
 pub data Paint { fill: Str, number: Str = ink }
 
+pub const on_route = Paint { fill: "#fdeeba" }
+pub const off_route = Paint { fill: "#f1f0f3", number: "#98959f" }
+
 // Draws every square with its number.
 pub fn squares(board: Board, font_size: Int, paint_of: fn(Square) -> Paint) -> Html {
   grid = board.grid
