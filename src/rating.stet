@@ -1,6 +1,6 @@
 // Says how good a puzzle a board is. All of the program's taste is here.
 import graph { Graph }
-import ./board { Board, Square }
+import ./board { Board, Grid, Square }
 import ./maze { Level }
 import ./survey { Survey }
 import ./traps { FalseTrail, Traps }
@@ -14,6 +14,7 @@ const spare_jump_points = 4
 const dead_end_points = 25
 const forced_move_cost = 10
 const repeat_cost = 10
+const shuttle_cost = 20
 
 pub fn Rating.score(self) -> Int { @merit - fault_cost * @faults }
 
@@ -34,10 +35,11 @@ pub fn rate(board: Board, level: Level) -> Rating {
 
   forced_moves = forced_count(survey.forward, route) + forced_count(survey.backward, route)
   merit = length_merit(route.size - 1, size)
-    + trap_merit(traps, route.size - 1, size)
+    + trap_merit(traps, route.size - 1, board.grid)
     + dead_end_points * min(dead_ends, size / 5)
     - forced_move_cost * forced_moves
     - repeat_cost * repeat_count(board, route)
+    - shuttle_cost * shuttle_count(board.grid, route)
 
   Rating { faults, merit }
 }
@@ -49,22 +51,23 @@ fn length_merit(jumps: Int, size: Int) -> Int {
 }
 
 // People solve a maze from its easier end, so that end counts most.
-fn trap_merit(traps: Traps, jumps: Int, size: Int) -> Int {
-  forward = trail_merit(traps.forward, jumps, size)
-  backward = trail_merit(traps.backward, jumps, size)
+fn trap_merit(traps: Traps, jumps: Int, grid: Grid) -> Int {
+  forward = trail_merit(traps.forward, jumps, grid)
+  backward = trail_merit(traps.backward, jumps, grid)
   forward + backward + 2 * min(forward, backward)
 }
 
 // How misleading a trail is. An early one is worth up to three times a late one, which a solver who
 // works from both ends would never meet. Depth counts only so far, so that no trail takes over.
-pub fn lure(trail: FalseTrail, jumps: Int, size: Int) -> Int {
-  min(trail.depth, 2 + size / 7) * (12 - 8 * trail.fork / jumps)
+pub fn lure(trail: FalseTrail, jumps: Int, grid: Grid) -> Int {
+  depth = trail.depth - shuttle_count(grid, trail.squares[..=trail.depth])
+  min(depth, 2 + grid.size() / 7) * (12 - 8 * trail.fork / jumps)
 }
 
 // Each further trail earns less, so a few good ones beat many poor ones.
-fn trail_merit(trails: [FalseTrail], jumps: Int, size: Int) -> Int {
+fn trail_merit(trails: [FalseTrail], jumps: Int, grid: Grid) -> Int {
   var merit = 0
-  for rank, points in trails.map(trail => lure(trail, jumps, size)).sorted_by(points => -points) {
+  for rank, points in trails.map(trail => lure(trail, jumps, grid)).sorted_by(points => -points) {
     merit += points / (2 + rank * rank)
   }
 
@@ -86,3 +89,20 @@ fn repeat_count(board: Board, route: [Square]) -> Int {
 
   count
 }
+
+// Counts the times that three jumps in a row stay on one line. Shuttling up and down is a cheap way
+// to make a walk long, and it crowds the pictures.
+fn shuttle_count(grid: Grid, walk: [Square]) -> Int {
+  var count = 0
+  for i in 3..walk.size {
+    before = walk[i - 3..i]
+    keeps_row = before.all(square => grid.row(square) == grid.row(walk[i]))
+    keeps_column = before.all(square => grid.column(square) == grid.column(walk[i]))
+    if keeps_row or keeps_column { count += 1 }
+  }
+
+  count
+}
+
+expect shuttle_count(Grid { rows: 4, columns: 4 }, [0, 2, 1, 3, 11, 7, 15]) == 2
+expect shuttle_count(Grid { rows: 4, columns: 4 }, [0, 2, 3, 11, 15]) == 0

@@ -56,7 +56,7 @@ pub fn draw(made: Maze) -> Sheet {
 }
 
 fn best_trail(made: Maze, trails: [FalseTrail]) -> List<Square>? {
-  trails.max_by(trail => rating.lure(trail, made.jump_count(), made.board.grid.size()))?.squares
+  trails.max_by(trail => rating.lure(trail, made.jump_count(), made.board.grid))?.squares
 }
 
 fn paint(made: Maze, square: Square) -> Paint {
