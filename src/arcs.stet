@@ -46,6 +46,11 @@ pub fn note(color: Str, meaning: Str) -> Html {
 
 fn Curve.at(self, t: F64) -> Point { @from.mix(@control, t).mix(@control.mix(@to, t), t) }
 
+// A low arc between two neighbors can be so short that its badge would hide its arrow.
+fn Curve.fits_badge(self) -> Bool {
+  (@to - @at(0.5)).length() >= badge_radius + arrow_length + 10.0
+}
+
 fn Curve.samples(self) -> List<Point> {
   steps = ((@to - @from).length() / sample_spacing).to_int() else panic("a curve is finite")
   List.filled_by(steps + 1, step => @at(F64(step) / F64(steps)))
@@ -89,20 +94,25 @@ fn lay_out(grid: Grid, arcs: [Arc]) -> List<Curve> {
   // Later rounds let the first arcs make way for the last.
   for _ in 0..3 {
     for i, arc in arcs {
-      taken = samples_except(curves, i)
-      choices = bends.map(bend => (bend, bent(grid, arc, bend)))
-      (_, best) = choices.min_by(((bend, curve)) => {
-        bend.abs()
-          + curve.samples()
-            .sum(point => crowding(point, taken, 14.0) + crowding(point, labels, 24.0))
-          + 2.0 * crowding(curve.to, taken, 16.0)
-      }) else panic("there are bends to choose from")
-
-      curves[i] = best
+      curves[i] = clearest_curve(grid, arc, samples_except(curves, i), labels)
     }
   }
 
   curves
+}
+
+// Of two bends that are about as clear, this takes the lower.
+fn clearest_curve(grid: Grid, arc: Arc, lines: [Point], labels: [Point]) -> Curve {
+  choices = bends.filter(bend => bent(grid, arc, bend).fits_badge())
+  best = choices.min_by(bend => bend.abs() + bent(grid, arc, bend).clutter(lines, labels))
+    else panic("the highest bend always has room for a badge")
+  bent(grid, arc, best)
+}
+
+// The tip counts extra, since a hidden arrow is worse than a crossed line.
+fn Curve.clutter(self, lines: [Point], labels: [Point]) -> F64 {
+  @samples().sum(point => crowding(point, lines, 14.0) + crowding(point, labels, 24.0))
+    + 2.0 * crowding(@to, lines, 16.0)
 }
 
 fn edge_label_points(grid: Grid) -> List<Point> {
@@ -140,7 +150,8 @@ fn arrow(curve: Curve, color: Str) -> Html {
   line = "M{pair(curve.from)} Q{pair(curve.control)} {pair(neck)}"
   head = "M{pair(curve.to)} L{pair(neck + wing)} L{pair(neck - wing)} z"
   """
-    <path d="{line}" fill="none" stroke="white" stroke-width="6"/>
+    <path d="{line}" fill="none" stroke="white" stroke-width="6" stroke-linecap="round"/>
+    <path d="{head}" stroke="white" stroke-width="3" stroke-linejoin="round"/>
     <path class="arc" d="{line}" fill="none" stroke="{color}" stroke-width="3" stroke-linecap="round"/>
     <path class="head" d="{head}" fill="{color}"/>
 

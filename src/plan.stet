@@ -23,7 +23,7 @@ pub fn draw(board: Board) -> Sheet {
 
   notes = Set.of(board.numbers).keys().sorted().map(number => {
     count = board.numbers.count(other => other == number)
-    sheet.swatch_note(color_of(number), "Number {number}: {count.with_noun("square", "squares")}")
+    sheet.swatch_note(color_of(number), "Number {number}: paint {count}")
   })
 
   Sheet {
