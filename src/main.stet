@@ -34,6 +34,9 @@ fn Options.recipe(self) -> Recipe {
 
 fn save_pictures(folder: Path, made: Maze, recipe: Recipe) {
   io.make_folders(folder)
+
+  // Two runs at once must not leave the plan of one maze beside the key of another.
+  _lock = io.lock("{folder}/")
   io.save("{folder}/plan.svg", plan.draw(made.board).svg(recipe))
   io.save("{folder}/key.svg", key.draw(made).svg(recipe))
   io.save("{folder}/map.svg", trap_map.draw(made).svg(recipe))

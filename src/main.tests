@@ -1,5 +1,5 @@
 // These tests run the real main on a simulated machine.
-import server/scenarios { CommandResult, read_file, run_command, write_file }
+import server/scenarios { CommandResult, check_concurrent, read_file, run_command, write_file }
 import ./model { Model }
 import ./reading { drawn_model }
 
@@ -76,4 +76,9 @@ test "pictures that can't be saved are reported" with scenarios {
     expect run.exit_code == 3 and run.stdout == "" and run.stderr.contains("yard")
     expect read_file("yard") == "not a folder"
   })
+}
+
+test "two runs into one folder leave the pictures of one maze" with scenarios {
+  arguments = "--rows 4 --columns 4 --changes 500 --out yard"
+  with_tool(() => check_concurrent("{arguments} --seed 1", "{arguments} --seed 2"))
 }
