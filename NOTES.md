@@ -17,3 +17,11 @@
 - Jumps go along a row or a column. They are never diagonal, and never leave the grid or wrap around it.
 - The goal has no number, so a walk ends when it lands there. Jumping over it doesn't count.
 - Every other square has at least one jump that stays on the grid, so a dead end is always a loop.
+- The start is the top left square and the goal is the bottom right, so a child steps in and out at the edge.
+- A maze that isn't for beginners always has squares that lead nowhere.
+- A false trail counts only if it gets at least two jumps away from its wrong turn.
+- The search aims for a route of about two jumps for every five squares, and spends the other squares on traps.
+- If no board that it tries keeps every rule, the command fails and saves nothing. No 3 by 3 board keeps them for a beginner.
+- Up to about 4 by 4 there are few good boards, so different seeds often give the same maze.
+- On the map, the backward trail is numbered in the order that its solver finds it, but its arrows point the way that the rabbit jumps.
+- Each picture is saved whole, but a run that fails while saving may replace only some of the three. Each has its command at the foot, which shows whether they belong together.
