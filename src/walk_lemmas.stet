@@ -26,8 +26,6 @@ proof fn never_ahead(
 
   if walk.size > 1 {
     never_ahead(board, from_start, route, walk[..walk.size - 1], walk[walk.size - 2])
-    prove board.is_jump(walk[walk.size - 2], end)
-    prove not is_shortcut(board, from_start, route, walk[walk.size - 2], end)
   }
 }
 
@@ -114,8 +112,6 @@ proof fn no_escape(board: Board, to_goal: [Size?], walk: [Square], from: Square,
 
   if walk.size > 1 {
     no_escape(board, to_goal, walk[..walk.size - 1], from, walk[walk.size - 2])
-    prove board.is_jump(walk[walk.size - 2], to)
-    prove later_square(board, to_goal, walk[walk.size - 2]) is none
   }
 }
 
@@ -133,6 +129,7 @@ proof fn dead_ends_are_exact(board: Board, to_goal: [Size?]) {
     prove every walk: Walk {
       if is_walk(board, walk.squares, square, board.grid.goal()) { false }
     } by {
+      // A walk from a dead end stays among the dead ends, and the goal is not one of them.
       no_escape(board, to_goal, walk.squares, square, board.grid.goal())
     }
   }
