@@ -8,6 +8,10 @@ import ./search { Changes, Recipe }
 import ./trap_map
 import ./wording
 
+// No file is touched until a maze has been found.
+claim before save_pictures(_, _, _) { search.make_maze returned some(_) }
+claim never uses files except [save_pictures]
+
 // Makes a maze where each square's number says how many squares to hop in a straight line.
 data Options {
   out: cli.File?,              // also save plan.svg, key.svg and map.svg in this folder

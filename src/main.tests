@@ -1,7 +1,9 @@
 // These tests run the real main on a simulated machine.
-import server/scenarios { CommandResult, check_concurrent, read_file, run_command, write_file }
+import server/scenarios {
+  CommandResult, check_concurrent, main_host, read_file, run_command, write_file,
+}
 import ./model { Model }
-import ./reading { drawn_model }
+import ./reading { drawn_arcs, drawn_model, tiles }
 
 fn with_tool(scene: fn()) { scenarios.run(main, autostart: false, scene) }
 
@@ -58,14 +60,82 @@ test "a number that is out of range is refused" with scenarios {
   })
 }
 
-fn picture(name: Str) -> Text {
-  read_file("yard/{name}.svg") else panic("a picture is missing")
+fn picture(name: Str, folder: Str = "yard") -> Text {
+  read_file("{folder}/{name}.svg") else panic("a picture is missing")
 }
+
+fn pictures(folder: Str = "yard") -> List<Text> {
+  ["plan", "key", "map"].map(name => picture(name, folder))
+}
+
+fn saved_names() -> List<Text> { main_host().run_function(() => io.list_names("yard")) }
 
 test "the pictures show the printed grid" with scenarios {
   with_tool(() => {
     run = run_command("--rows 5 --columns 4 --seed 3 --changes 2000 --out yard")
     expect drawn_model(picture(each("plan", "key", "map"))) == read_printed_grid(run.stdout, 5)
+  })
+}
+
+test "each picture is saved under its own name, so the plan gives nothing away" with scenarios {
+  with_tool(() => {
+    command = "--rows 5 --columns 4{each("", " --beginner")} --seed 3 --changes 2000"
+    model = read_printed_grid(run_command("{command} --out yard").stdout, 5)
+    [route] = model.shortest_routes() else panic("there should be one shortest route")
+
+    plan_svg = picture("plan")
+    expect plan_svg.contains("<title>Rabbit Jumps by Number<")
+    expect not plan_svg.contains("class=\"arc\"") and not plan_svg.contains("class=\"badge\"")
+    painted = tiles(plan_svg)
+    for tile in painted {
+      expect painted.all(other => (other.fill == tile.fill) == (other.number == tile.number))
+    }
+
+    expect picture("key").contains("<title>The key<")
+    expect drawn_arcs(picture("key")).map(arc => arc.to) == route[1..]
+    expect picture("map").contains("<title>Dead ends and false trails<")
+    for svg in pictures() { expect svg.contains(">rabbit-jumps {command}</text>") }
+  })
+}
+
+test "a search that finds nothing makes no folder, and leaves old pictures alone" with scenarios {
+  with_tool(() => {
+    hopeless = each("--rows 3 --columns 3 --beginner --changes 500", "--seed 1 --changes 1")
+    expect run_command("{hopeless} --out yard").exit_code == 1
+    expect not main_host().run_function(() => io.exists("yard"))
+
+    expect run_command("--rows 4 --columns 4 --seed 3 --changes 500 --out yard").exit_code == 0
+    before = pictures()
+    expect run_command("{hopeless} --out yard").exit_code == 1
+    expect pictures() == before
+    expect saved_names() == ["key.svg", "map.svg", "plan.svg"]
+  })
+}
+
+test "a run replaces the three pictures, and nothing else in the folder" with scenarios {
+  with_tool(() => {
+    arguments = "--rows 4 --columns 4 --seed 3 --changes 500"
+    expect run_command("{arguments} --out fresh") == run_command(arguments)
+    for name in ["plan.svg", "key.svg", "map.svg", "site.svg"] { write_file("yard/{name}", "old") }
+    expect run_command("{arguments} --out yard").exit_code == 0
+    expect pictures() == pictures("fresh")
+    expect read_file("yard/site.svg") == "old"
+    expect saved_names() == ["key.svg", "map.svg", "plan.svg", "site.svg"]
+  })
+}
+
+test "whatever fails, each picture is whole, and a run that succeeds saved all three"
+    with scenarios {
+  with_tool(() => {
+    arguments = "--rows 3 --columns 4 --changes 200"
+    expect run_command("{arguments} --seed 1 --out yard").exit_code == 0
+    expect run_command("{arguments} --seed 2 --out fresh").exit_code == 0
+    (before, wanted) = (pictures(), pictures("fresh"))
+
+    run = simulate(() => run_command("{arguments} --seed 2 --out yard"))
+    for i, svg in pictures() {
+      expect svg == wanted[i] or (svg == before[i] and run.exit_code != 0)
+    }
   })
 }
 
