@@ -66,3 +66,42 @@ fn square_at(all: [Tile], point: (F64, F64)) -> Int {
   all.find_where(one => (F64(one.x) - point.0).abs() < 48.0 and (F64(one.y) - point.1).abs() < 48.0)
     else panic("an arc ends outside every square")
 }
+
+// A line below the grid: its words, and the color of the swatch, arrow or numeral before them.
+pub data Note { color: Text, numeral: Text, words: Text }
+
+pub fn notes(svg: Str) -> List<Note> {
+  note_groups(svg).map(group => note(group) else panic("a note can't be read"))
+}
+
+fn note_groups(svg: Str) -> List<Str> {
+  (_, some(section)) = svg.cut_text("<g font-size=\"15\">") else panic("there are no notes")
+  copy section.split_text("<g transform=\"translate").list()[1..]
+}
+
+fn note(group: Str) -> Note? {
+  (mark, rest) = group.cut_text("<text x=\"32\" y=\"5\">")
+  Note {
+    color: "#{try between(mark, "fill=\"#", "\"")}",
+    numeral: between(between(mark, "<text", "/text>") else "", ">", "<") else "",
+    words: (try rest).cut('<').0,
+  }
+}
+
+pub fn note_places(svg: Str) -> List<(F64, F64)> {
+  note_groups(svg).flat_map(group => points_after(group.cut(')').0, "("))
+}
+
+// A square's name, from the label that is drawn above its column and the one beside its row.
+pub fn drawn_name(svg: Str, square: Int) -> Text {
+  at = tiles(svg)[square]
+  var column = "", row = ""
+  for group in svg.split_text("<g transform=\"translate") {
+    label = between(group, ")\"><text>", "<") else continue
+    (x, y) = points_after(group.cut(')').0, "(")[0]
+    if y < 0.0 and (x - F64(at.x)).abs() < 20.0 { column += label }
+    if x < 0.0 and (y - F64(at.y)).abs() < 20.0 { row += label }
+  }
+
+  column + row
+}

@@ -4,6 +4,7 @@ import ./board { Board, Grid, Length }
 import ./maze { Level, Maze }
 import ./model { Model }
 import ./search { Recipe }
+import ./sheet { Sheet }
 
 // Reads rows of digits, such as "121 111 11*".
 pub fn board_of(picture: Str) -> Board {
@@ -30,4 +31,9 @@ pub const shapes = [
 pub fn quick_maze(grid: Grid, level: Level) -> (Maze, Recipe) {
   recipe = Recipe { grid, level, seed: 5, changes: 4000 }
   (search.make_maze(recipe) else panic("no maze was found"), recipe)
+}
+
+// A picture of a board that no search made.
+pub fn svg_of(drawn: Sheet, grid: Grid) -> Text {
+  drawn.svg(Recipe { grid, level: :standard, seed: 0, changes: 1 })
 }
