@@ -1,5 +1,5 @@
 import ./maze { Level }
-import ./reading { drawn_arcs, drawn_model, points_after }
+import ./reading { Note, drawn_arcs, drawn_model, drawn_name, notes, points_after, tiles }
 import ./samples { quick_maze, shapes }
 
 fn key_of(grid: Grid, level: Level) -> Text {
@@ -13,6 +13,8 @@ test "the arcs and the words give the only shortest route through the drawn numb
   [route] = drawn_model(svg).shortest_routes() else panic("there should be one shortest route")
   drawn = drawn_arcs(svg)
   expect drawn.size == route.size - 1 and svg.contains("in {drawn.size} jumps")
+  instructions = notes(svg)
+  expect instructions.size == drawn.size
   for i, arc in drawn {
     expect (arc.number, arc.from, arc.to) == (i + 1, route[i], route[i + 1])
 
@@ -27,8 +29,15 @@ test "the arcs and the words give the only shortest route through the drawn numb
       "{-step} left"
     }
 
-    expect svg.contains(">{square_name(grid, arc.from)}, {words} to {square_name(grid, arc.to)}<")
+    sentence = "{drawn_name(svg, arc.from)}, {words} to {drawn_name(svg, arc.to)}"
+    expect instructions[i] == Note { color: arc.color, numeral: "{i + 1}", words: sentence }
   }
+}
+
+test "the bright squares are just those of the route" {
+  svg = key_of(each(shapes), each(Level.all))
+  [route] = drawn_model(svg).shortest_routes() else panic("there should be one shortest route")
+  for square, tile in tiles(svg) { expect (tile.fill == on_route.fill) == route.has(square) }
 }
 
 test "no badge covers another" {

@@ -29,6 +29,7 @@ test "the printed answers are right for the printed grid" with scenarios {
     dead_ends = if model.dead_ends().is_empty() { "none" } else { names(model, model.dead_ends()) }
     lines = run.stdout.lines()
     expect lines[0] == "    A  B  C  D  E"
+    expect lines[1..=4].map(line => line[..2]) == [" 1", " 2", " 3", " 4"]
     expect lines[6] == "Route ({route.size - 1} jumps): {names(model, route)}"
     expect lines[7] == "Dead ends: {dead_ends}"
     expect lines[8] == "Made by: rabbit-jumps {arguments}"
@@ -42,6 +43,11 @@ test "a run with no seed says how to repeat it" with scenarios {
     (_, some(arguments)) = first.stdout.cut_text("Made by: rabbit-jumps ") else panic("no recipe")
     expect run_command(arguments.trim()) == first
   })
+}
+
+test "the grid is 6 by 6, and gets 200000 changes, unless the options say otherwise" {
+  recipe = Options { out: none, beginner: false, seed: 9 }.recipe()
+  expect wording.command(recipe) == "rabbit-jumps --rows 6 --columns 6 --seed 9 --changes 200000"
 }
 
 test "a search that finds nothing says so" with scenarios {

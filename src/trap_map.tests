@@ -1,5 +1,5 @@
 import ./maze { Level }
-import ./reading { drawn_arcs, drawn_model, tiles }
+import ./reading { drawn_arcs, drawn_model, drawn_name, notes, tiles }
 import ./samples { quick_maze, shapes }
 
 test "the dark squares are just those that lead nowhere" {
@@ -24,6 +24,29 @@ test "each drawn trail is made of real jumps, leaves the route, and loops back" 
   expect_loop(route, forward.map(arc => (arc.from, arc.to)))
   backward = drawn_arcs(svg).filter(arc => arc.color == backward_color)
   expect_loop(route.reversed(), backward.map(arc => (arc.to, arc.from)))
+  for trail in [forward, backward] {
+    for i, arc in trail { expect arc.number == i + 1 }
+  }
+}
+
+test "the notes explain the colors, and name the square where each drawn trail begins" {
+  (made, recipe) = quick_maze(each(shapes), each(Level.all))
+  svg = draw(made).svg(recipe)
+  [route] = drawn_model(svg).shortest_routes() else panic("there should be one shortest route")
+  for square, tile in tiles(svg) { expect (tile.fill == on_route.fill) == route.has(square) }
+
+  [forward, backward] =
+    drawn_arcs(svg).filter(arc => arc.number == 1) else panic("there should be two trails")
+  expect (forward.color, backward.color) == (forward_color, backward_color)
+  (turn, origin) = (drawn_name(svg, forward.from), drawn_name(svg, backward.to))
+  wanted: List<(Text, Text)> = [
+    (dead_end.fill, "Leads nowhere: from here you can only go round in circles"),
+    (on_route.fill, "On the shortest route"),
+    (forward.color, "A false trail for the rabbit, after a wrong turn at {turn}"),
+    (backward.color, "A false trail for someone who works backward, traced back from {origin}"),
+  ]
+  expect notes(svg).map(note => (note.color, note.words))
+    == if recipe.level is :beginner { wanted[1..] } else { wanted }
 }
 
 fn expect_loop(way: [Int], steps: [(Int, Int)]) {
