@@ -21,7 +21,13 @@ pub fn Grid.size(self) -> Size {
   @rows * @columns
 }
 
-pub fn Grid.goal(self) -> Square { @size() - 1 }
+pub fn Grid.goal(self) -> Square {
+  // It is the bottom right square.
+  claim result == (@rows - 1) * @columns + (@columns - 1)
+
+  @size() - 1
+}
+
 pub fn Grid.row(self, square: Square) -> Size { square / @columns }
 pub fn Grid.column(self, square: Square) -> Size { square % @columns }
 
@@ -44,6 +50,30 @@ pub fn Board.is_jump(self, from: Square, to: Square) -> Bool {
   down = (@grid.row(to) - @grid.row(from)).abs()
   across = (@grid.column(to) - @grid.column(from)).abs()
   to < @grid.size() and ((down == 0 and across == length) or (across == 0 and down == length))
+}
+
+// The same rule as a child sees it on the ground, with none of the helpers above.
+pub proof fn jumps_are_straight_and_exact(
+  board: Board,
+  row: Size,
+  column: Size,
+  to_row: Size,
+  to_column: Size,
+) {
+  require row < board.grid.rows, column < board.grid.columns
+  require to_row < board.grid.rows, to_column < board.grid.columns
+
+  spec from = row * board.grid.columns + column
+  spec is_goal = row == board.grid.rows - 1 and column == board.grid.columns - 1
+  claim board.is_jump(from, to_row * board.grid.columns + to_column)
+    == (not is_goal
+      and ((to_row == row and (to_column - column).abs() == board.numbers[from])
+        or (to_column == column and (to_row - row).abs() == board.numbers[from])))
+}
+
+pub proof fn jumps_stay_on_the_grid(board: Board, from: Square, to: Square) {
+  require board.is_jump(from, to)
+  claim from < board.grid.rows * board.grid.columns and to < board.grid.rows * board.grid.columns
 }
 
 // A graph with a node for each square, and an edge for each jump.
