@@ -1,7 +1,7 @@
 // A board that keeps the spec's promises, with its answers.
 import ./board { Board, Square, start }
 import ./survey { Survey }
-import ./walks { beats_all_others, can_reach, is_walk }
+import ./walks { always_has_a_jump, beats_all_others, can_reach, is_walk }
 
 pub type Level = standard | beginner
 
@@ -26,8 +26,19 @@ pub type Maze {
   claim if @level is :beginner {
     every square in 0..@board.grid.size() { can_reach(@board, square, @board.grid.goal()) }
   }
+  // Anyone else can be.
+  claim if @level is :standard {
+    any square in 0..@board.grid.size() { not can_reach(@board, square, @board.grid.goal()) }
+  }
+  // Every numbered square has a jump, so a dead end is always a loop.
+  claim always_has_a_jump(@board)
 
-pub type Flaw = unreached_square | tied_routes | traps_a_beginner
+pub type Flaw =
+  | unreached_square
+  | tied_routes
+  | traps_a_beginner
+  | no_dead_end
+  | square_with_no_jump
 
 pub fn Maze.of(board: Board, level: Level) -> Maze {
   claim if succeeds { result.board == board and result.level == level }
@@ -39,6 +50,8 @@ pub fn Maze.of(board: Board, level: Level) -> Maze {
   if survey.tied_count(route) > 0 { fail Flaw.tied_routes }
   is_dead_end = survey.to_goal.map(distance => distance is none)
   if level is :beginner and is_dead_end.has(true) { fail Flaw.traps_a_beginner }
+  if level is :standard and not is_dead_end.has(true) { fail Flaw.no_dead_end }
+  if not walks.shows_a_jump_from_each(board) { fail Flaw.square_with_no_jump }
 
   is_confirmed = walks.shows_all_reached(board, from_start)
     and walks.shows_only_shortest(board, from_start, route)

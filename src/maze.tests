@@ -1,28 +1,49 @@
 import ./board { Grid }
+import ./model { Model }
 import ./samples { board_of, model_of, random_board }
 
-test "a board is a maze just when the model says so" {
-  var outcomes = Set<Flaw?>()
-  for seed in 0..3000 {
-    board = random_board(Grid { rows: 3, columns: 4 }, u64(seed))
-    model = model_of(board)
-    for level in Level.all {
-      flaw: Flaw? = if model.reached_from(0).size < 12 {
-        :unreached_square
-      } else if model.shortest_routes().size > 1 {
-        :tied_routes
-      } else if level is :beginner and model.dead_ends().size > 0 {
-        :traps_a_beginner
-      } else {
-        none
+// Random boards are seldom mazes, so these add every board that is one number away from a maze.
+// Some of those numbers allow no jump.
+fn sample_boards() -> List<Board> {
+  var boards = List.filled_by(3000, seed => random_board(Grid { rows: 3, columns: 4 }, u64(seed)))
+  for picture in ["31333 32231 32122 1222*", "12231 32122 12221 3113*"] {
+    tuned = board_of(picture)
+    for square in 0..tuned.numbers.size {
+      for number in 1..=4 {
+        var changed = tuned
+        changed.numbers[square] = number
+        boards.push(changed)
       }
-
-      expect flaw_of(board, level) == flaw
-      outcomes.add(flaw)
     }
   }
 
-  expect outcomes.size == 4  // Each flaw came up, and so did a good maze.
+  boards
+}
+
+fn has_square_with_no_jump(model: Model) -> Bool {
+  List.filled_by(model.goal(), square => model.landings(square)).any(found => found.is_empty())
+}
+
+fn model_flaw(model: Model, level: Level) -> Flaw? {
+  if model.reached_from(0).size < model.numbers.size { return :unreached_square }
+  [_] = model.shortest_routes() else return :tied_routes
+  if level is :beginner and model.dead_ends().size > 0 { return :traps_a_beginner }
+  if level is :standard and model.dead_ends().is_empty() { return :no_dead_end }
+  if has_square_with_no_jump(model) { return :square_with_no_jump }
+  none
+}
+
+test "a board is a maze just when the model says so" {
+  var flaws = Set<Flaw>(), accepted = Set<Level>()
+  for board in sample_boards() {
+    for level in Level.all {
+      expected = model_flaw(model_of(board), level)
+      expect flaw_of(board, level) == expected
+      if expected is some(flaw) { _ = flaws.add(flaw) } else { _ = accepted.add(level) }
+    }
+  }
+
+  expect flaws == Set.of(Flaw.all) and accepted == Set.of(Level.all)
 }
 
 fn flaw_of(board: Board, level: Level) -> Flaw? {

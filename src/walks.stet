@@ -1,6 +1,6 @@
-// What it means to get from one square to another, and three checks that settle it. Each check
-// takes distances as its evidence, and is proved sound whatever they are, so the search that found
-// them needs no proof.
+// What it means to get from one square to another, and the checks that settle it. A check that
+// takes distances as its evidence is proved sound whatever they are, so the search that found them
+// needs no proof.
 import ./board { Board, Square, start }
 
 part walk_lemmas
@@ -26,6 +26,32 @@ pub spec fn beats_all_others(board: Board, route: [Square]) -> Bool {
       other.squares == route or other.squares.size > route.size
     }
   }
+}
+
+pub spec fn always_has_a_jump(board: Board) -> Bool {
+  every square in 0..board.grid.goal() {
+    any to in 0..board.grid.size() { board.is_jump(square, to) }
+  }
+}
+
+pub fn shows_a_jump_from_each(board: Board) -> Bool {
+  claim if result { always_has_a_jump(board) }
+
+  for square in 0..board.grid.goal() {
+    if first_landing(board, square) is none { return false }
+  }
+
+  true
+}
+
+fn first_landing(board: Board, square: Square) -> Square? {
+  claim if result is some(to) { to < board.grid.size() and board.is_jump(square, to) }
+
+  for to in 0..board.grid.size() {
+    if board.is_jump(square, to) { return to }
+  }
+
+  none
 }
 
 pub fn shows_only_shortest(board: Board, from_start: [Size], route: [Square]) -> Bool {
