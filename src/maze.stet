@@ -1,7 +1,9 @@
 // A board that keeps the spec's promises, with its answers.
 import ./board { Board, Square, start }
 import ./survey { Survey }
+import ./traps { Traps }
 import ./walks { always_has_a_jump, beats_all_others, can_reach, is_walk }
+import ./wrong_turns { are_false_trails }
 
 pub type Level = standard | beginner
 
@@ -10,6 +12,7 @@ pub type Maze {
   pub readonly level: Level,
   pub readonly route: List<Square>,
   pub readonly is_dead_end: List<Bool>,
+  pub readonly traps: Traps,
 }
   // The route goes from the start to the goal, and each jump is as long as its square says.
   claim is_walk(@board, @route, start, @board.grid.goal())
@@ -32,6 +35,10 @@ pub type Maze {
   }
   // Every numbered square has a jump, so a dead end is always a loop.
   claim always_has_a_jump(@board)
+  // There is a false trail from each end.
+  claim @traps.forward.size > 0 and @traps.backward.size > 0
+  claim are_false_trails(@board, :forward, @route, @traps.forward)
+  claim are_false_trails(@board, :backward, @route.reversed(), @traps.backward)
 
 pub type Flaw =
   | unreached_square
@@ -39,6 +46,8 @@ pub type Flaw =
   | traps_a_beginner
   | no_dead_end
   | square_with_no_jump
+  | no_forward_trail
+  | no_backward_trail
 
 pub fn Maze.of(board: Board, level: Level) -> Maze {
   claim if succeeds { result.board == board and result.level == level }
@@ -52,13 +61,24 @@ pub fn Maze.of(board: Board, level: Level) -> Maze {
   if level is :beginner and is_dead_end.has(true) { fail Flaw.traps_a_beginner }
   if level is :standard and not is_dead_end.has(true) { fail Flaw.no_dead_end }
   if not walks.shows_a_jump_from_each(board) { fail Flaw.square_with_no_jump }
+  found = Traps.of(survey, route)
+  if found.forward.is_empty() { fail Flaw.no_forward_trail }
+  if found.backward.is_empty() { fail Flaw.no_backward_trail }
 
   is_confirmed = walks.shows_all_reached(board, from_start)
     and walks.shows_only_shortest(board, from_start, route)
     and walks.shows_dead_ends(board, survey.to_goal)
+    and wrong_turns.shows_false_trails(board, :forward, route, found.forward, survey.forward)
+    and wrong_turns.shows_false_trails(
+      board,
+      :backward,
+      route.reversed(),
+      found.backward,
+      survey.backward,
+    )
   if not is_confirmed { panic("the survey of a board was wrong") }
 
-  Maze { board, level, route, is_dead_end }
+  Maze { board, level, route, is_dead_end, traps: found }
 }
 
 pub fn Maze.jump_count(self) -> Int { @route.size - 1 }

@@ -1,5 +1,6 @@
 import ./board { Grid }
 import ./model { Model }
+import ./rating { rate }
 import ./samples { board_of, model_of, random_board }
 
 // Random boards are seldom mazes, so these add every board that is one number away from a maze.
@@ -26,10 +27,12 @@ fn has_square_with_no_jump(model: Model) -> Bool {
 
 fn model_flaw(model: Model, level: Level) -> Flaw? {
   if model.reached_from(0).size < model.numbers.size { return :unreached_square }
-  [_] = model.shortest_routes() else return :tied_routes
+  [route] = model.shortest_routes() else return :tied_routes
   if level is :beginner and model.dead_ends().size > 0 { return :traps_a_beginner }
   if level is :standard and model.dead_ends().is_empty() { return :no_dead_end }
   if has_square_with_no_jump(model) { return :square_with_no_jump }
+  if model.false_trails(route, is_backward: false).is_empty() { return :no_forward_trail }
+  if model.false_trails(route, is_backward: true).is_empty() { return :no_backward_trail }
   none
 }
 
@@ -44,6 +47,16 @@ test "a board is a maze just when the model says so" {
   }
 
   expect flaws == Set.of(Flaw.all) and accepted == Set.of(Level.all)
+}
+
+// If they disagreed, the search would either hand over a board that stops the program, or pass over
+// good ones. It never writes a number that allows no jump, so its rating doesn't look for one.
+test "the search's rating finds a fault just when the check does" {
+  for board in sample_boards().filter(one => not has_square_with_no_jump(model_of(one))) {
+    for level in Level.all {
+      expect (rate(board, level).faults == 0) == (flaw_of(board, level) is none)
+    }
+  }
 }
 
 fn flaw_of(board: Board, level: Level) -> Flaw? {

@@ -5,8 +5,7 @@ import ./board { Square }
 import ./maze { Maze }
 import ./rating
 import ./sheet { Paint, Sheet, off_route, on_route }
-import ./survey { Survey }
-import ./traps { FalseTrail, Traps }
+import ./traps { FalseTrail }
 import ./wording { square_name }
 
 const dead_end = Paint { fill: "#5d596b", number: "white" }
@@ -15,8 +14,7 @@ const backward_color = "#1c7ed6"
 
 pub fn draw(made: Maze) -> Sheet {
   grid = made.board.grid
-  traps = Traps.of(Survey.of(made.board), made.route)
-  var jumps = List<Arc>(), notes = List<Html>()
+  var notes = List<Html>()
   if made.dead_end_count() > 0 {
     notes.push(
       sheet.swatch_note(dead_end.fill, "Leads nowhere: from here you can only go round in circles")
@@ -25,26 +23,21 @@ pub fn draw(made: Maze) -> Sheet {
 
   notes.push(sheet.swatch_note(on_route.fill, "On the shortest route"))
 
-  if best_trail(made, traps.forward) is some(trail) {
-    jumps.append(arcs.along(trail, _ => forward_color))
-    fork = square_name(grid, trail[0])
-    notes.push(
-      arcs.note(forward_color, "A false trail for the rabbit, after a wrong turn at {fork}")
+  forward = best_trail(made, made.traps.forward).squares
+  backward = best_trail(made, made.traps.backward).squares
+  (turn, origin) = (square_name(grid, forward[0]), square_name(grid, backward[0]))
+  notes.push(arcs.note(forward_color, "A false trail for the rabbit, after a wrong turn at {turn}"))
+  notes.push(
+    arcs.note(
+      backward_color,
+      "A false trail for someone who works backward, traced back from {origin}",
     )
-  }
+  )
 
-  if best_trail(made, traps.backward) is some(trail) {
-    // These are numbered as the solver finds them, but they point the way that the rabbit jumps.
-    traced = arcs.along(trail, _ => backward_color)
-    jumps.append(traced.map(arc => Arc { ..arc, from: arc.to, to: arc.from }))
-    fork = square_name(grid, trail[0])
-    notes.push(
-      arcs.note(
-        backward_color,
-        "A false trail for someone who works backward, traced back from {fork}",
-      )
-    )
-  }
+  // These are numbered as the solver finds them, but they point the way that the rabbit jumps.
+  traced =
+    arcs.along(backward, _ => backward_color).map(arc => Arc { ..arc, from: arc.to, to: arc.from })
+  jumps = arcs.along(forward, _ => forward_color) + traced
 
   squares = sheet.squares(made.board, 36, square => paint(made, square))
   Sheet {
@@ -55,8 +48,9 @@ pub fn draw(made: Maze) -> Sheet {
   }
 }
 
-fn best_trail(made: Maze, trails: [FalseTrail]) -> List<Square>? {
-  trails.max_by(trail => rating.lure(trail, made.jump_count(), made.board.grid))?.squares
+fn best_trail(made: Maze, trails: [FalseTrail]) -> FalseTrail {
+  trails.max_by(trail => rating.lure(trail, made.jump_count(), made.board.grid))
+    else panic("a maze has a false trail from each end")
 }
 
 fn paint(made: Maze, square: Square) -> Paint {

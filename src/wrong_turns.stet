@@ -57,8 +57,34 @@ pub spec fn is_false_trail(
     and gains_nothing(board, direction, squares[1], way[..=fork], way[fork + 1..])
 }
 
+pub spec fn are_false_trails(
+  board: Board,
+  direction: Direction,
+  way: [Square],
+  trails: [FalseTrail],
+) -> Bool {
+  every trail in trails { is_false_trail(board, direction, way, trail) }
+}
+
+pub fn shows_false_trails(
+  board: Board,
+  direction: Direction,
+  way: [Square],
+  trails: [FalseTrail],
+  steps: Graph,
+) -> Bool {
+  require steps.node_count == board.grid.size()
+  claim if result { are_false_trails(board, direction, way, trails) }
+
+  for trail in trails {
+    if not shows_false_trail(board, direction, way, trail, steps) { return false }
+  }
+
+  true
+}
+
 // The graph of steps only helps to find evidence, and the check is sound even if it is wrong.
-pub fn shows_false_trail(
+fn shows_false_trail(
   board: Board,
   direction: Direction,
   way: [Square],
