@@ -49,6 +49,13 @@ pub fn draw(made: Maze) -> Sheet {
 }
 
 fn best_trail(made: Maze, trails: [FalseTrail]) -> FalseTrail {
+  // No other trail is more misleading.
+  claim trails.has(result)
+  claim every other in trails {
+    rating.lure(other, made.jump_count(), made.board.grid)
+      <= rating.lure(result, made.jump_count(), made.board.grid)
+  }
+
   trails.max_by(trail => rating.lure(trail, made.jump_count(), made.board.grid))
     else panic("a maze has a false trail from each end")
 }

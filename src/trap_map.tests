@@ -1,6 +1,6 @@
 import ./maze { Level }
 import ./reading { drawn_arcs, drawn_model, drawn_name, notes, tiles }
-import ./samples { quick_maze, shapes }
+import ./samples { board_of, quick_maze, shapes, svg_of }
 
 test "the dark squares are just those that lead nowhere" {
   (made, recipe) = quick_maze(each(shapes), each(Level.all))
@@ -58,4 +58,40 @@ fn expect_loop(way: [Int], steps: [(Int, Int)]) {
   fork = way.find(steps[0].0) else panic("the trail should begin on the route")
   end = steps[steps.size - 1].1
   expect way[..=fork].has(end) or steps.any(step => step.0 == end)
+}
+
+// The squares of the forward and of the backward trail, each in the order that its solver sees
+// them.
+fn drawn_trails(made: Maze) -> (List<Int>, List<Int>) {
+  drawn = drawn_arcs(svg_of(draw(made), made.board.grid))
+  forward = drawn.filter(arc => arc.color == forward_color)
+  backward = drawn.filter(arc => arc.color == backward_color)
+  ([forward[0].from] + forward.map(arc => arc.to), [backward[0].to] + backward.map(arc => arc.from))
+}
+
+test "of several trails, the map draws one that is both early and deep" {
+  // 2 3 3 3      0  1  2  3
+  // 1 2 1 1      4  5  6  7
+  // 1 2 1 3      8  9 10 11
+  // 2 3 3 *     12 13 14 15
+  made = Maze.of(board_of("2333 1211 1213 233*"), :standard)
+  expect made.route == [0, 8, 4, 5, 7, 3, 15]
+
+  // The rabbit's first trail is shallow and its deepest is late. Working backward, the first is
+  // best.
+  expect made.traps.forward.map(trail => (trail.fork, trail.depth))
+    == [(0, 2), (1, 3), (3, 2), (4, 5)]
+  expect made.traps.backward.map(trail => (trail.fork, trail.depth)) == [(2, 2), (3, 2), (5, 3)]
+  expect drawn_trails(made) == ([8, 9, 1, 13, 1], [7, 6, 10, 6])
+}
+
+test "no trail is more misleading than the one that is drawn" {
+  (made, _) = quick_maze(each(shapes), each(Level.all))
+  (forward, backward) = drawn_trails(made)
+  for (squares, trails) in [(forward, made.traps.forward), (backward, made.traps.backward)] {
+    lures = trails.map(trail => rating.lure(trail, made.jump_count(), made.board.grid))
+    drawn = trails.find_where(trail => trail.squares.map(square => Int(square)) == squares)
+      else panic("the drawn trail isn't one of the maze's")
+    expect lures[drawn] == lures.max()
+  }
 }
