@@ -1,0 +1,56 @@
+import ./maze { Level }
+import ./reading { between, points_after }
+import ./samples { quick_maze, shapes }
+
+// The point at `t` on each arc, from the three points that are written in the picture.
+fn points_along(svg: Str, t: F64) -> List<(F64, F64)> {
+  tips = points_after(svg, "class=\"head\" d=\"M")
+  var found = List<(F64, F64)>()
+  for i, path in svg.split_text("class=\"arc\" d=\"M").list()[1..] {
+    [x, y, control_x, control_y, ..] = path.cut('"').0
+        .replace("Q", "")
+        .words()
+        .filter_map(word => word.to_float())
+      else panic("an arc can't be read")
+    (first, second, third) = ((1.0 - t) * (1.0 - t), 2.0 * t * (1.0 - t), t * t)
+    found.push(
+      (
+        first * x + second * control_x + third * tips[i].0,
+        first * y + second * control_y + third * tips[i].1,
+      )
+    )
+  }
+
+  found
+}
+
+fn distance(from: (F64, F64), to: (F64, F64)) -> F64 { (from.0 - to.0).hypot(from.1 - to.1) }
+
+fn colors_after(svg: Str, marker: Str) -> List<Text> {
+  svg.split_text(marker)
+    .list()[1..]
+    .map(rest => "#{between(rest, "=\"#", "\"") else panic("no color")}")
+}
+
+test "each badge sits on its own arc, and they share a color" {
+  (made, _) = quick_maze(each(shapes), each(Level.all))
+  jumps = along(made.route, i => "#{i.hex(6)}")
+  svg = draw(made.board.grid, jumps).xml()
+  for part in ["arc", "head", "badge"] {
+    expect colors_after(svg, "class=\"{part}\"") == jumps.map(jump => jump.color)
+  }
+
+  curves = List.filled_by(201, step => points_along(svg, F64(step) / 200.0))
+  badges = points_after(svg, "class=\"badge\" transform=\"translate(")
+  expect badges.size == jumps.size
+  for i, spot in badges { expect curves.any(points => distance(points[i], spot) < 2.0) }
+}
+
+test "jumps between the same two squares keep clear of each other" {
+  far = each(1, 2, 5, 6, 30)
+  svg = draw(Grid { rows: 6, columns: 6 }, along([0, far, 0, far], _ => "#000000")).xml()
+  tops = points_along(svg, 0.5)
+  for i, top in tops {
+    for other in tops[..i] { expect distance(top, other) > 10.0 }
+  }
+}
