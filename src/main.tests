@@ -45,6 +45,32 @@ test "a run with no seed says how to repeat it" with scenarios {
   })
 }
 
+test "runs with no seed pick different ones" with scenarios {
+  with_tool(() => {
+    expect run_command("--rows 4 --changes 1000") != run_command("--rows 4 --changes 1000")
+  })
+}
+
+// Any change to the search or its rating can fail this. Make one knowingly, since the commands on
+// sheets that were already printed will then make other mazes.
+test "a command that was printed earlier still makes its maze" with scenarios {
+  with_tool(() => {
+    stdout = """
+          A  B  C  D  E
+       1  1  3  1  3  4
+       2  4  3  1  1  3
+       3  2  2  1  1  4
+       4  1  2  2  3  *
+
+      Route (8 jumps): A1 B1 B4 D4 A4 A3 C3 C4 E4
+      Dead ends: A2 B2 E2
+      Made by: rabbit-jumps --rows 4 --columns 5 --seed 7 --changes 2000
+
+      """
+    expect run_command("--rows 4 --columns 5 --seed 7 --changes 2000") == CommandResult { stdout }
+  })
+}
+
 test "the grid is 6 by 6, and gets 200000 changes, unless the options say otherwise" {
   recipe = Options { out: none, beginner: false, seed: 9 }.recipe()
   expect wording.command(recipe) == "rabbit-jumps --rows 6 --columns 6 --seed 9 --changes 200000"

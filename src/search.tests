@@ -31,7 +31,7 @@ fn six_by_six(seed: u64, changes: Changes) -> Maze? {
 
 test "tuning makes a long route, with a deep trap in the first half from each end" {
   made = six_by_six(each(1, 2, 3), 20_000) else panic("no maze was found")
-  expect made.jump_count() >= 12
+  expect 12 <= made.jump_count() <= 16  // About two jumps for every five squares.
   for is_backward in [false, true] {
     trails = model_of(made.board).false_trails(made.route.map(square => Int(square)), is_backward)
     expect trails.any(((fork, depth)) => fork < made.jump_count() / 2 and depth >= 4)
