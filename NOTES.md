@@ -2,6 +2,7 @@
 
 ## Open questions
 - **What is a false trail for someone who works backward?** Every square can be reached from the start, so a backward trail can never be cut off from it for good. We take a false trail, in either direction, to be a wrong turn that gains nothing: it meets the route again only at squares that the solver has already passed, or never.
+- **How far does a false trail have to go?** We ask for two jumps, and count them along the trail. So one counts even if its second square is also a single jump from the wrong turn.
 - **How small is a small grid?** We stop at 10 squares a side, the most at which every number is one digit.
 - **What does the beginner's map show,** when no square leads nowhere? It says so, and still shows the false trails.
 
@@ -20,8 +21,9 @@
 - The start is the top left square and the goal is the bottom right, so a child steps in and out at the edge.
 - A maze that isn't for beginners always has squares that lead nowhere.
 - A false trail counts only if it gets at least two jumps away from its wrong turn.
+- The most misleading trail is the one with the best mix of depth and an early wrong turn. Depth counts only up to a limit that grows with the grid, and shuttling along one line adds none.
 - The search aims for a route of about two jumps for every five squares, and spends the other squares on traps.
-- If no board that it tries keeps every rule, the command fails and saves nothing. No 3 by 3 board keeps them for a beginner.
+- If no board that it tries keeps every rule, the command fails, saves nothing, and leaves any pictures in the folder alone. No 3 by 3 board keeps them for a beginner.
 - Up to about 4 by 4 there are few good boards, so different seeds often give the same maze.
 - On the map, the backward trail is numbered in the order that its solver finds it, but its arrows point the way that the rabbit jumps.
 - Each picture is saved whole, but a run that fails while saving may replace only some of the three. Each has its command at the foot, which shows whether they belong together.

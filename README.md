@@ -24,11 +24,24 @@ It prints the grid, its route, its dead ends and the command that makes it again
 It exits with 1 if it finds no maze, 2 for a wrong option, and 3 if a picture can't be saved.
 
 ## What's proved, and what's tested
-The search isn't proved. Instead, every maze is checked on every run, before anything is printed or drawn, and it's proved that in a maze that passes the check (src/maze.stet):
+**Checked on every run.** The search isn't proved. Instead, every maze is checked before anything is printed or drawn, and it's proved that in a maze that passes the check (src/maze.stet):
 - the route goes from the start to the goal, and each jump is exactly as long as its square says;
 - every other way to the goal takes more jumps;
-- every square can be reached from the start;
+- every square can be reached from the start, and every numbered square has a jump;
 - the dead ends are just the squares from which the goal can't be reached;
-- a beginner can reach the goal from every square.
+- a beginner's maze has no dead end, and any other maze has at least one;
+- there is a false trail from the start's side, and one for someone who works backward. Each leaves the route for at least two squares and ends on one that the solver has seen. After its wrong turn, there is no way to get further along the route without going back over a part that was already passed.
 
-All of those rest on one short definition of a jump, `Board.is_jump`, which is tested. It's also only tested, against a slow model of the game, that the search finds a maze, that the maze has false trails in both directions, and that the printout and the pictures show its numbers and answers faithfully.
+**Also proved:**
+- A jump, as those claims use the word, goes along one row or column, covers exactly its square's number, stays on the grid and never leaves the goal. Every such move counts as a jump (src/board.stet).
+- No file or folder is touched until a maze has been found (src/main.stet).
+- Of the false trails that were found in one direction, the one that is picked for the map has the highest score for being misleading (src/trap_map.stet). The score itself, and that no trail is missed, are only tested.
+
+**Only tested.** The proofs stop at the maze, and would hold for a check that refused every board. Tests cover the rest, mostly against a slow model of the game:
+- The check accepts just the boards that keep the rules, and the search's rating agrees with it.
+- The search finds a maze of the size that was asked for, with a long route and deep trails, and a seed repeats it.
+- The printout and the pictures are faithful. The tests read them back: the numbers, labels, colors, arcs and badges, the plan's counts, the key's instructions, and the map's trails and notes.
+- Each picture is saved under its own name, and plan.svg shows no answer.
+- A picture is saved whole through a crash or a failing disk, and two runs into one folder leave the pictures of one maze.
+
+Whether a picture is easy to read is mostly left to the eye. The tests only see that badges, notes and repeated arcs keep apart.
