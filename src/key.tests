@@ -1,6 +1,7 @@
+import ./marks { covered_heads }
 import ./maze { Level }
 import ./reading { Note, drawn_arcs, drawn_model, drawn_name, notes, points_after, tiles }
-import ./samples { quick_maze, shapes }
+import ./samples { board_of, quick_maze, shapes, svg_of }
 
 fn key_of(grid: Grid, level: Level) -> Text {
   (made, recipe) = quick_maze(grid, level)
@@ -46,4 +47,11 @@ test "no badge covers another" {
   for i, (x, y) in spots {
     for (other_x, other_y) in spots[..i] { expect (x - other_x).hypot(y - other_y) >= 22.0 }
   }
+}
+
+test "a jump's arrowhead shows where two later jumps pass over it" {
+  // Jump 2 lands on A6, which jumps 4 and 5 go past.
+  rows = "9525888 7532832 4112617 1642252 5151245 4514532 3446115 1241477 4881378 442876*"
+  made = Maze.of(board_of(rows), :standard)
+  expect covered_heads(svg_of(draw(made), made.board.grid)) == []
 }
