@@ -1,6 +1,10 @@
+import ./key
+import ./marks { covered_heads }
 import ./maze { Level }
 import ./reading { between, points_after }
 import ./samples { quick_maze, shapes }
+import ./search { Recipe }
+import ./trap_map
 
 // The point at `t` on each arc, from the three points that are written in the picture.
 fn points_along(svg: Str, t: F64) -> List<(F64, F64)> {
@@ -53,4 +57,15 @@ test "jumps between the same two squares keep clear of each other" {
   for i, top in tops {
     for other in tops[..i] { expect distance(top, other) > 10.0 }
   }
+}
+
+// The key and the map, if a short search finds a maze. Those are more crowded than a tuned one's.
+fn crowded_pictures(grid: Grid, level: Level, seed: u64) -> List<Text> {
+  recipe = Recipe { grid, level, seed, changes: 300 }
+  made = search.make_maze(recipe) else return []
+  [key.draw(made).svg(recipe), trap_map.draw(made).svg(recipe)]
+}
+
+test "every arrowhead shows" (grid: Grid, level: Level, seed: u64) {
+  for svg in crowded_pictures(grid, level, seed) { expect covered_heads(svg) == [] }
 }
