@@ -29,19 +29,27 @@ const sample_spacing = 10.0
 pub fn draw(grid: Grid, arcs: [Arc]) -> Html {
   curves = lay_out(grid, arcs)
   spots = place_badges(curves)
-  var lines = List<Html>(), badges = List<Html>()
+  var arrows = List<Arrow>(), badges = List<Html>()
   for i, arc in arcs {
-    lines.push(arrow(curves[i], arc.color))
+    arrows.push(arrow(curves[i], arc.color))
     badges.push(badge(spots[i], arc))
   }
 
-  "{lines}{badges}"
+  layered(arrows, badges)
+}
+
+// The heads go on top. Without its head, a jump seems to run on along an arc that passes by.
+fn layered(arrows: [Arrow], badges: List<Html>) -> Html {
+  lines = arrows.map(drawn => drawn.line)
+  outlines = arrows.map(drawn => drawn.head_outline)
+  heads = arrows.map(drawn => drawn.head)
+  "{lines}{outlines}{badges}{heads}"
 }
 
 // A note that says what an arc of this color is.
 pub fn note(color: Str, meaning: Str) -> Html {
   curve = Curve { from: vec2(0.0, 4.0), control: vec2(8.0, -6.0), to: vec2(25.0, 3.0) }
-  "{arrow(curve, color)}<text x=\"32\" y=\"5\">{meaning}</text>"
+  "{layered([arrow(curve, color)], [])}<text x=\"32\" y=\"5\">{meaning}</text>"
 }
 
 fn Curve.at(self, t: F64) -> Point { @from.mix(@control, t).mix(@control.mix(@to, t), t) }
@@ -143,19 +151,30 @@ fn place_badges(curves: [Curve]) -> List<Point> {
 
 fn pair(point: Point) -> Text { "{point.x.to_fixed(1)} {point.y.to_fixed(1)}" }
 
-fn arrow(curve: Curve, color: Str) -> Html {
+data Arrow { line: Html, head_outline: Html, head: Html }
+
+fn arrow(curve: Curve, color: Str) -> Arrow {
   heading = direction(curve.control, curve.to)
   neck = curve.to - heading.scale(arrow_length)
   wing = heading.perpendicular().scale(6.0)
-  line = "M{pair(curve.from)} Q{pair(curve.control)} {pair(neck)}"
-  head = "M{pair(curve.to)} L{pair(neck + wing)} L{pair(neck - wing)} z"
-  """
-    <path d="{line}" fill="none" stroke="white" stroke-width="6" stroke-linecap="round"/>
-    <path d="{head}" stroke="white" stroke-width="3" stroke-linejoin="round"/>
-    <path class="arc" d="{line}" fill="none" stroke="{color}" stroke-width="3" stroke-linecap="round"/>
-    <path class="head" d="{head}" fill="{color}"/>
+  (tip, left, right) = (pair(curve.to), pair(neck - wing), pair(neck + wing))
+  path = "M{pair(curve.from)} Q{pair(curve.control)} {pair(neck)}"
+  line: Html = """
+    <path d="{path}" fill="none" stroke="white" stroke-width="6" stroke-linecap="round"/>
+    <path class="arc" d="{path}" fill="none" stroke="{color}" stroke-width="3" stroke-linecap="round"/>
 
     """
+
+  // It is open at the neck, so that it doesn't cut the head from its own line.
+  head_outline: Html = """
+    <path d="M{left} L{tip} L{right}" fill="none" stroke="white" stroke-width="3" stroke-linecap="round" stroke-linejoin="round"/>
+
+    """
+  head: Html = """
+    <path class="head" d="M{tip} L{right} L{left} z" fill="{color}"/>
+
+    """
+  Arrow { line, head_outline, head }
 }
 
 fn badge(spot: Point, arc: Arc) -> Html {

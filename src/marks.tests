@@ -27,7 +27,7 @@ fn mark(line: Str) -> Mark? {
   is_outline = line.contains("stroke=\"white\"")
   path = try between(line, " d=\"", "\"")
   [first, second, third] = points_in(path) else return none
-  if path.ends_with("z") {
+  if path.contains("L") {
     return Mark { kind: :head, is_outline, points: [first, second, third, first], reach }
   }
 
