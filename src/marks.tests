@@ -1,6 +1,6 @@
 // Reads back what is painted over a picture's squares, to find what a person can still see.
 import vectors { Vec2, vec2 }
-import ./reading { between }
+import ./reading { between, labels }
 
 pub type Point = Vec2<F64>
 pub type Kind = line | head | badge
@@ -80,3 +80,11 @@ pub fn covered_heads(svg: Str) -> List<Int> {
 }
 
 fn Mark.is_arrowhead(self) -> Bool { @kind is :head and not @is_outline }
+
+// The labels of rows and columns that a mark touches.
+pub fn covered_labels(svg: Str) -> List<Text> {
+  all = marks_of(svg)
+  labels(svg).filter(label => is_covered(all, vec2(label.x, label.y))).map(label => label.text)
+}
+
+fn is_covered(all: [Mark], middle: Point) -> Bool { all.any(one => one.gap(middle) < 9.0) }

@@ -92,15 +92,24 @@ pub fn note_places(svg: Str) -> List<(F64, F64)> {
   note_groups(svg).flat_map(group => points_after(group.cut(')').0, "("))
 }
 
+// The letter of a column or the number of a row, and where its middle is.
+pub data Label { x: F64, y: F64, text: Text }
+
+pub fn labels(svg: Str) -> List<Label> {
+  svg.split_text("<g transform=\"translate").filter_map(group => {
+    text = try between(group, ")\"><text>", "<")
+    (x, baseline) = points_after(group.cut(')').0, "(")[0]
+    Label { x, y: baseline - 6.0, text }
+  })
+}
+
 // A square's name, from the label that is drawn above its column and the one beside its row.
 pub fn drawn_name(svg: Str, square: Int) -> Text {
   at = tiles(svg)[square]
   var column = "", row = ""
-  for group in svg.split_text("<g transform=\"translate") {
-    label = between(group, ")\"><text>", "<") else continue
-    (x, y) = points_after(group.cut(')').0, "(")[0]
-    if y < 0.0 and (x - F64(at.x)).abs() < 20.0 { column += label }
-    if x < 0.0 and (y - F64(at.y)).abs() < 20.0 { row += label }
+  for label in labels(svg) {
+    if label.y < 0.0 and (label.x - F64(at.x)).abs() < 20.0 { column += label.text }
+    if label.x < 0.0 and (label.y - F64(at.y)).abs() < 20.0 { row += label.text }
   }
 
   column + row

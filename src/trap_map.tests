@@ -1,3 +1,4 @@
+import ./marks { covered_labels }
 import ./maze { Level }
 import ./reading { drawn_arcs, drawn_model, drawn_name, notes, tiles }
 import ./samples { board_of, quick_maze, shapes, svg_of }
@@ -94,4 +95,9 @@ test "no trail is more misleading than the one that is drawn" {
       else panic("the drawn trail isn't one of the maze's")
     expect lures[drawn] == lures.max()
   }
+}
+
+test "a row keeps its label where the trails crowd the left edge" {
+  made = Maze.of(board_of("176 651 131 112 214 414 362 267 172 12*"), :standard)
+  expect covered_labels(svg_of(draw(made), made.board.grid)) == []
 }
