@@ -1,8 +1,8 @@
 import ./key
-import ./marks { covered_heads }
+import ./marks { covered_heads, covered_labels, covered_numbers }
 import ./maze { Level }
 import ./reading { between, points_after }
-import ./samples { quick_maze, shapes }
+import ./samples { quick_maze, random_board, shapes, svg_of }
 import ./search { Recipe }
 import ./trap_map
 
@@ -68,4 +68,22 @@ fn crowded_pictures(grid: Grid, level: Level, seed: u64) -> List<Text> {
 
 test "every arrowhead shows" (grid: Grid, level: Level, seed: u64) {
   for svg in crowded_pictures(grid, level, seed) { expect covered_heads(svg) == [] }
+}
+
+fn expect_clear_writing(svg: Str) {
+  expect covered_labels(svg) == []
+  expect covered_numbers(svg) == []
+}
+
+test "every label and every square's number shows" (grid: Grid, level: Level, seed: u64) {
+  for svg in crowded_pictures(grid, level, seed) { expect_clear_writing(svg) }
+}
+
+test "the labels and the numbers show, however many arcs crowd an edge" {
+  grid = Grid { rows: 10, columns: 10 }
+  far = each(1..=9) * each(1, 10)
+  jumps = along(List.filled_by(9, i => i % 2 * far), _ => "#000000")
+  squares = sheet.squares(random_board(grid, 1), 36, _ => sheet.on_route)
+  page = sheet.Sheet { title: "", subtitle: "", drawing: "{squares}{draw(grid, jumps)}", notes: [] }
+  expect_clear_writing(svg_of(page, grid))
 }

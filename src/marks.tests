@@ -1,6 +1,6 @@
 // Reads back what is painted over a picture's squares, to find what a person can still see.
 import vectors { Vec2, vec2 }
-import ./reading { between, labels }
+import ./reading { between, labels, tiles }
 
 pub type Point = Vec2<F64>
 pub type Kind = line | head | badge
@@ -85,6 +85,18 @@ fn Mark.is_arrowhead(self) -> Bool { @kind is :head and not @is_outline }
 pub fn covered_labels(svg: Str) -> List<Text> {
   all = marks_of(svg)
   labels(svg).filter(label => is_covered(all, vec2(label.x, label.y))).map(label => label.text)
+}
+
+// The squares where a mark touches the middle of the number. The rabbit holds its number lower.
+pub fn covered_numbers(svg: Str) -> List<Int> {
+  all = marks_of(svg)
+  var covered = List<Int>()
+  for square, tile in tiles(svg) {
+    y = if square == 0 { tile.y + 22 } else { tile.y }
+    if is_covered(all, vec2(F64(tile.x), F64(y))) { covered.push(square) }
+  }
+
+  covered
 }
 
 fn is_covered(all: [Mark], middle: Point) -> Bool { all.any(one => one.gap(middle) < 9.0) }
