@@ -96,13 +96,12 @@ fn crowding(point: Point, others: [Point], radius: F64) -> F64 {
 }
 
 fn lay_out(grid: Grid, arcs: [Arc]) -> List<Curve> {
-  labels = edge_label_points(grid)
   var curves = arcs.map(arc => bent(grid, arc, bends[0]))
 
   // Later rounds let the first arcs make way for the last.
   for _ in 0..3 {
     for i, arc in arcs {
-      curves[i] = clearest_curve(grid, arc, samples_except(curves, i), labels)
+      curves[i] = clearest_curve(grid, arc, samples_except(curves, i))
     }
   }
 
@@ -110,22 +109,16 @@ fn lay_out(grid: Grid, arcs: [Arc]) -> List<Curve> {
 }
 
 // Of two bends that are about as clear, this takes the lower.
-fn clearest_curve(grid: Grid, arc: Arc, lines: [Point], labels: [Point]) -> Curve {
+fn clearest_curve(grid: Grid, arc: Arc, lines: [Point]) -> Curve {
   choices = bends.filter(bend => bent(grid, arc, bend).fits_badge())
-  best = choices.min_by(bend => bend.abs() + bent(grid, arc, bend).clutter(lines, labels))
+  best = choices.min_by(bend => bend.abs() + bent(grid, arc, bend).clutter(lines))
     else panic("the highest bend always has room for a badge")
   bent(grid, arc, best)
 }
 
 // The tip counts extra, since a hidden arrow is worse than a crossed line.
-fn Curve.clutter(self, lines: [Point], labels: [Point]) -> F64 {
-  @samples().sum(point => crowding(point, lines, 14.0) + crowding(point, labels, 24.0))
-    + 2.0 * crowding(@to, lines, 16.0)
-}
-
-fn edge_label_points(grid: Grid) -> List<Point> {
-  List.filled_by(grid.columns, column => vec2(F64(middle(column)), F64(sheet.label_line)))
-    + List.filled_by(grid.rows, row => vec2(F64(sheet.label_line), F64(middle(row))))
+fn Curve.clutter(self, lines: [Point]) -> F64 {
+  @samples().sum(point => crowding(point, lines, 14.0)) + 2.0 * crowding(@to, lines, 16.0)
 }
 
 fn samples_except(curves: [Curve], index: Size) -> List<Point> {

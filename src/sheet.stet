@@ -9,11 +9,11 @@ const square_width = 100
 const line_height = 28
 const ink = "#2b2a33"
 
-// Where the middles of the row and column labels are.
-pub const label_line = -20
+// Where the middles of the row and column labels are: beyond the highest arc and its badge.
+const label_line = -44
 
-const margin = 60
-const heading_height = 130
+const margin = 72
+const heading_height = 154
 const min_text_width = 600
 
 const rabbit: Html = embed "art/rabbit.html"
@@ -50,8 +50,8 @@ pub fn Sheet.svg(self, recipe: Recipe) -> Text {
     <title>{@title}</title>
     <rect width="{width}" height="{height}" fill="white"/>
     <g transform="translate({margin - left} {heading_height})">
-    <text x="{left}" y="-80" font-size="30" font-weight="bold">{@title}</text>
-    <text x="{left}" y="-52" font-size="16">{@subtitle}</text>
+    <text x="{left}" y="{label_line - 60}" font-size="30" font-weight="bold">{@title}</text>
+    <text x="{left}" y="{label_line - 32}" font-size="16">{@subtitle}</text>
     <g font-size="16" text-anchor="middle" fill="#6f6c78">{edge_labels(grid)}</g>
     {@drawing}
     <g font-size="15">{notes}</g>

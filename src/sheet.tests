@@ -1,4 +1,4 @@
-import ./reading { drawn_name, note_places, points_after, tiles }
+import ./reading { drawn_name, labels, note_places, points_after, tiles }
 import ./samples { random_board, svg_of }
 
 fn blank_sheet(grid: Grid, note_count: Size = 1) -> Text {
@@ -26,13 +26,14 @@ test "the rabbit is at the top left, and the carrot at the bottom right" {
   expect places_of == [["(50 50)"], ["(350 250)"]]
 }
 
-test "the squares and the notes are on the page, and no note covers another" {
+test "the squares, labels and notes are on the page, and no note covers another" {
   svg = blank_sheet(Grid { rows: each(3, 10), columns: each(3, 7, 10) }, each(1, 4, 9, 50))
   (width, height) = points_after(svg.cut_text("\" width=").0, "viewBox=\"0 0 ")[0]
   (left, top) = points_after(svg.cut_text("<text").0, "translate(")[0]
   painted = tiles(svg)
   (right, bottom) = (F64(painted[painted.size - 1].x + 50), F64(painted[painted.size - 1].y + 50))
   expect left > 0.0 and top > 0.0 and left + right < width
+  for label in labels(svg) { expect left + label.x > 20.0 and top + label.y > 20.0 }
 
   places = note_places(svg)
   for i, (x, y) in places {
