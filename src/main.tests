@@ -1,4 +1,5 @@
 // These tests run the real main on a simulated machine.
+import file_details
 import server/scenarios {
   CommandResult, check_concurrent, main_host, read_file, run_command, write_file,
 }
@@ -153,6 +154,17 @@ test "a run replaces the three pictures, and nothing else in the folder" with sc
     expect pictures() == pictures("fresh")
     expect read_file("yard/site.svg") == "old"
     expect saved_names() == ["key.svg", "map.svg", "plan.svg", "site.svg"]
+  })
+}
+
+test "a picture isn't saved through a link, over a file of another name" with scenarios {
+  with_tool(() => {
+    link: Path = "yard/{each("plan", "key", "map")}.svg"
+    write_file("yard/approved.svg", "old")
+    main_host().run_function(() => file_details.make_symlink("approved.svg", link))
+    run = run_command("--rows 4 --columns 4 --seed 3 --changes 500 --out yard")
+    expect read_file("yard/approved.svg") == "old"
+    expect run.exit_code == 3 and run.stdout == "" and run.stderr.contains("symbolic link")
   })
 }
 
