@@ -36,14 +36,15 @@ fn Options.recipe(self) -> Recipe {
   }
 }
 
-fn save_pictures(folder: Path, made: Maze, recipe: Recipe) {
-  io.make_folders(folder)
+fn save_pictures(path: Path, made: Maze, recipe: Recipe) {
+  // A Folder follows no link inside it, which could lead to a file of another name.
+  folder = io.Folder.open_or_create(path)
 
   // Two runs at once must not leave the plan of one maze beside the key of another.
-  _lock = io.lock("{folder}/")
-  io.save("{folder}/plan.svg", plan.draw(made.board).svg(recipe))
-  io.save("{folder}/key.svg", key.draw(made).svg(recipe))
-  io.save("{folder}/map.svg", trap_map.draw(made).svg(recipe))
+  _lock = folder.lock()
+  folder.save("plan.svg", plan.draw(made.board).svg(recipe))
+  folder.save("key.svg", key.draw(made).svg(recipe))
+  folder.save("map.svg", trap_map.draw(made).svg(recipe))
 }
 
 fn main() -> u8 {
