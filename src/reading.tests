@@ -5,7 +5,7 @@ pub fn between(text: Str, opening: Str, closing: Str) -> Str? {
   (try text.cut_text(opening).1).cut_text(closing).0
 }
 
-pub data Tile { x: Int, y: Int, fill: Text, number: Int }
+pub data Tile { x: Int, y: Int, fill: Text, number: Int, ink: Text? }
 
 pub fn tiles(svg: Str) -> List<Tile> {
   var found = List<Tile>()
@@ -25,6 +25,7 @@ fn tile(group: Str) -> Tile? {
     y: try (try between(group, " ", ")")).to_int(),
     fill: try between(group, "fill=\"", "\""),
     number: try digit.to_int(),
+    ink: if digit == "0" { none } else { between(try group.cut_text("<text").1, "fill=\"", "\"") },
   }
 }
 

@@ -1,5 +1,8 @@
+import ./key
+import ./plan
 import ./reading { drawn_name, labels, note_places, points_after, tiles }
-import ./samples { random_board, svg_of }
+import ./samples { board_of, quick_maze, random_board, svg_of }
+import ./trap_map
 
 fn blank_sheet(grid: Grid, note_count: Size = 1) -> Text {
   drawing = squares(random_board(grid, 1), 36, _ => off_route)
@@ -42,4 +45,27 @@ test "the squares, labels and notes are on the page, and no note covers another"
       expect (x - other_x).abs() >= 200.0 or (y - other_y).abs() >= 22.0
     }
   }
+}
+
+// From 0 for black to 255 for white.
+fn brightness(color: Str) -> Int {
+  if color == "white" { return 255 }
+  rgb = Int(color[1..].parse_digits(16) else panic("a color can't be read"))
+  (299 * (rgb >> 16) + 587 * ((rgb >> 8) & 255) + 114 * (rgb & 255)) / 1000
+}
+
+fn expect_contrast(svg: Str, at_least: Int) {
+  for tile in tiles(svg).filter(one => one.number > 0) {
+    color = tile.ink else panic("a number has no color")
+    expect (brightness(color) - brightness(tile.fill)).abs() >= at_least
+  }
+}
+
+test "every number stands out from its square" {
+  board = board_of("9876543219 1111111111 123451234*")
+  expect_contrast(svg_of(plan.draw(board), board.grid), 125)
+
+  // These fade the numbers that are off the route, on purpose.
+  (made, recipe) = quick_maze(Grid { rows: 6, columns: 6 }, :standard)
+  for drawn in [key.draw(made), trap_map.draw(made)] { expect_contrast(drawn.svg(recipe), 80) }
 }
