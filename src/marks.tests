@@ -81,6 +81,20 @@ pub fn covered_heads(svg: Str) -> List<Int> {
 
 fn Mark.is_arrowhead(self) -> Bool { @kind is :head and not @is_outline }
 
+// The arcs, counted from 1, that lie under another from end to end.
+pub fn hidden_arcs(svg: Str) -> List<Int> {
+  lines = marks_of(svg).filter(one => one.kind is :line and one.is_outline)
+  if lines.is_empty() { panic("there are no arcs") }
+  var hidden = List<Int>()
+  for i, line in lines {
+    if lines[i + 1..].any(later => line.points.all(point => later.gap(point) < 0.0)) {
+      hidden.push(i + 1)
+    }
+  }
+
+  hidden
+}
+
 // The labels of rows and columns that a mark touches.
 pub fn covered_labels(svg: Str) -> List<Text> {
   all = marks_of(svg)

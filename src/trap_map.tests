@@ -1,4 +1,4 @@
-import ./marks { covered_labels }
+import ./marks { covered_labels, hidden_arcs }
 import ./maze { Level }
 import ./reading { drawn_arcs, drawn_model, drawn_name, notes, tiles }
 import ./samples { board_of, quick_maze, shapes, svg_of }
@@ -100,4 +100,10 @@ test "no trail is more misleading than the one that is drawn" {
 test "a row keeps its label where the trails crowd the left edge" {
   made = Maze.of(board_of("176 651 131 112 214 414 362 267 172 12*"), :standard)
   expect covered_labels(svg_of(draw(made), made.board.grid)) == []
+}
+
+test "a jump that is on both trails shows in both colors" {
+  // Both go from A4 to A3.
+  made = Maze.of(board_of("498 454 612 112 311 521 311 236 181 48*"), :beginner)
+  expect hidden_arcs(svg_of(draw(made), made.board.grid)) == []
 }
