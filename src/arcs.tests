@@ -1,5 +1,6 @@
+import random
 import ./key
-import ./marks { covered_heads, covered_labels, covered_numbers }
+import ./marks { covered_heads, covered_labels, covered_numbers, hidden_arcs }
 import ./maze { Level }
 import ./reading { between, points_after }
 import ./samples { quick_maze, random_board, shapes, svg_of }
@@ -79,11 +80,33 @@ test "every label and every square's number shows" (grid: Grid, level: Level, se
   for svg in crowded_pictures(grid, level, seed) { expect_clear_writing(svg) }
 }
 
-test "the labels and the numbers show, however many arcs crowd an edge" {
+// A page that shows these arcs on the largest grid.
+fn picture_of(jumps: [Arc]) -> Text {
   grid = Grid { rows: 10, columns: 10 }
-  far = each(1..=9) * each(1, 10)
-  jumps = along(List.filled_by(9, i => i % 2 * far), _ => "#000000")
   squares = sheet.squares(random_board(grid, 1), 36, _ => sheet.on_route)
   page = sheet.Sheet { title: "", subtitle: "", drawing: "{squares}{draw(grid, jumps)}", notes: [] }
-  expect_clear_writing(svg_of(page, grid))
+  svg_of(page, grid)
+}
+
+test "the labels and the numbers show, however many arcs crowd an edge" {
+  far = each(1..=9) * each(1, 10)
+  expect_clear_writing(picture_of(along(List.filled_by(9, i => i % 2 * far), _ => "#000000")))
+}
+
+fn squares_in_row(row: Size) -> List<Square> { List.filled_by(10, column => row * 10 + column) }
+
+test "no arc hides another, where two trails share short jumps among long ones" (seed: u64) {
+  var rng = random.new(seed)
+  row = rng.below(10)
+
+  // A trail may go straight back, so four arcs can join the same two squares.
+  (out, back) = (squares_in_row(row), squares_in_row(row).reversed())
+  var walks: List<List<Square>> = [out, back, out, back]
+  for near in max(row - 1, 0)..=min(row + 1, 9) {
+    var crowd = squares_in_row(near)
+    rng.shuffle(edit crowd)
+    walks.push(copy crowd[..6])
+  }
+
+  expect hidden_arcs(picture_of(walks.flat_map(walk => along(walk, _ => "#000000")))) == []
 }
