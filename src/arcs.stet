@@ -100,20 +100,28 @@ fn lay_out(grid: Grid, arcs: [Arc]) -> List<Curve> {
 
   // Later rounds let the first arcs make way for the last.
   for _ in 0..3 {
-    for i, arc in arcs {
-      curves[i] = clearest_curve(grid, arc, samples_except(curves, i))
-    }
+    for i, arc in arcs { curves[i] = clearest_curve(grid, arc, all_but(curves, i)) }
   }
 
   curves
 }
 
-// Of two bends that are about as clear, this takes the lower.
-fn clearest_curve(grid: Grid, arc: Arc, lines: [Point]) -> Curve {
+// A curve that another arc has taken comes last, since one of them would be hidden. Of two bends
+// that are about as clear, this takes the lower.
+fn clearest_curve(grid: Grid, arc: Arc, others: [Curve]) -> Curve {
+  lines = samples_of(others)
   choices = bends.filter(bend => bent(grid, arc, bend).fits_badge())
-  best = choices.min_by(bend => bend.abs() + bent(grid, arc, bend).clutter(lines))
-    else panic("the highest bend always has room for a badge")
+  best = choices.min_by(bend => {
+    curve = bent(grid, arc, bend)
+    (others.count(other => curve.lies_on(other)), bend.abs() + curve.clutter(lines))
+  }) else panic("the highest bend always has room for a badge")
+
   bent(grid, arc, best)
+}
+
+// Each bend leaves a square at its own angle, so it is enough to compare the ends.
+fn Curve.lies_on(self, other: Curve) -> Bool {
+  [@from, @to].all(end => min((end - other.from).length(), (end - other.to).length()) < 1.0)
 }
 
 // The tip counts extra, since a hidden arrow is worse than a crossed line.
@@ -121,15 +129,14 @@ fn Curve.clutter(self, lines: [Point]) -> F64 {
   @samples().sum(point => crowding(point, lines, 14.0)) + 2.0 * crowding(@to, lines, 16.0)
 }
 
-fn samples_except(curves: [Curve], index: Size) -> List<Point> {
-  (curves[..index] + curves[index + 1..]).flat_map(curve => curve.samples())
-}
+fn all_but(curves: [Curve], index: Size) -> List<Curve> { curves[..index] + curves[index + 1..] }
+fn samples_of(curves: [Curve]) -> List<Point> { curves.flat_map(curve => curve.samples()) }
 
 fn place_badges(curves: [Curve]) -> List<Point> {
   tips = curves.map(curve => curve.to)
   var spots = List<Point>()
   for i, curve in curves {
-    lines = samples_except(curves, i)
+    lines = samples_of(all_but(curves, i))
     best = badge_spots.map(t => curve.at(t)).min_by(spot => {
       crowding(spot, lines, badge_radius + 8.0)
         + 5.0 * crowding(spot, tips, badge_radius + arrow_length)
