@@ -17,7 +17,7 @@ It prints the grid, its route, its dead ends and the command that makes it again
 | Option | Meaning |
 |-|-|
 | `--rows N`, `--columns N` | From 3 to 10, and 6 by default. 6 by 6 takes about a second, and 10 by 10 about six |
-| `--beginner` | The goal stays reachable from every square |
+| `--beginner` | The goal stays reachable from every square. It needs a grid larger than 3 by 3 |
 | `--seed N` | Repeats a maze. Without it, each run picks a seed |
 | `--changes N` | How many changes to try on each of four boards: 200000 by default |
 
@@ -37,11 +37,12 @@ It exits with 1 if it finds no maze, 2 for a wrong option, and 3 if a picture ca
 - No file or folder is touched until a maze has been found (src/main.stet).
 - Of the false trails that were found in one direction, the one that is picked for the map has the highest score for being misleading (src/trap_map.stet). The score itself, and that no trail is missed, are only tested.
 
-**Only tested.** The proofs stop at the maze, and would hold for a check that refused every board. Tests cover the rest, mostly against a slow model of the game:
+**Only tested.** The proofs stop at the maze, and would hold for a check that refused every board. They don't say that the route is long, or that a false trail is convincing. Tests cover the rest, mostly against a slow model of the game:
 - The check accepts just the boards that keep the rules, and the search's rating agrees with it.
 - The search finds a maze of the size that was asked for, with a long route and deep trails, and a seed repeats it.
 - The printout and the pictures are faithful. The tests read them back: the numbers, labels, colors, arcs and badges, the plan's counts, the key's instructions, and the map's trails and notes.
-- Each picture is saved under its own name, and plan.svg shows no answer.
+- Each picture is saved under its own name, never through a link, and plan.svg shows no answer.
 - A picture is saved whole through a crash or a failing disk, and two runs into one folder leave the pictures of one maze.
+- No line or badge covers an arrowhead, a label or the middle of a square's number. No arc lies wholly under another, and each number stands out from its square.
 
-Whether a picture is easy to read is mostly left to the eye. The tests only see that badges, notes and repeated arcs keep apart.
+The rest of legibility is left to the eye. Where many jumps share a row or a column, mostly on the map of a large or narrow grid, arcs can run together for a stretch, and a badge can sit on two arcs or touch another badge.
