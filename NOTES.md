@@ -1,12 +1,7 @@
 # Notes
 
 ## Open questions
-- **What is a false trail for someone who works backward?** Every square can be reached from the start, so a backward trail can never be cut off from it for good. We take a false trail, in either direction, to be a wrong turn that gains nothing: it meets the route again only at squares that the solver has already passed, or never.
-- **How far does a false trail have to go?** We ask for two jumps, and count them along the trail. So one counts even if its second square is also a single jump from the wrong turn, as in the backward trail of `--rows 4 --columns 4 --beginner --seed 6 --changes 300`.
-- **How convincing does a maze have to be?** The search prefers a long route and early traps, but no maze is refused for lacking them. With `--seed 1 --beginner`, the rabbit's drawn trail at 4 by 4 begins one jump from the carrot, and with 5 rows and 3 columns the two drawn trails are the same loop. `--seed 32 --changes 20` has a route of three jumps. A stricter rule, here or just above, would refuse more small grids, and change the mazes of commands that are already printed.
-- **Should a save be all or nothing?** Each picture is saved whole, but a run that fails while saving, as on a full disk, can leave a new plan beside an old key. It exits with 3, and each picture has its command at the foot, which shows whether they belong together. Removing the old three first would prevent a mixed set, but would lose them when a save fails.
-- **How small is a small grid?** We stop at 10 squares a side, the most at which every number is one digit.
-- **What does the beginner's map show,** when no square leads nowhere? It says so, and still shows the false trails.
+None.
 
 ## Rules that must always hold
 1. Every jump in the key goes in a straight line, and is exactly as long as its square says.
@@ -15,6 +10,9 @@
 4. In a beginner's maze a child is never stuck: the goal can be reached from every square.
 5. The map marks every square that leads nowhere, and no other.
 6. Every maze has a false trail from the start's side, and one for people who work backward.
+7. However a save ends, it never leaves a picture of the new maze beside a picture of the old one.
+8. The map's words and its arcs give the same two trails, square for square.
+9. A command that is printed on an existing sheet still makes the same maze, with the same printout.
 
 ## Other rules
 - Jumps go along a row or a column. They are never diagonal, and never leave the grid or wrap around it.
@@ -22,10 +20,20 @@
 - Every other square has at least one jump that stays on the grid, so a dead end is always a loop.
 - The start is the top left square and the goal is the bottom right, so a child steps in and out at the edge.
 - A maze that isn't for beginners always has squares that lead nowhere.
-- A false trail counts only if it visits at least two squares that are off the route.
+- A grid has at most 10 squares a side, so that every number is one digit.
+- A false trail, in either direction, is a wrong turn that gains nothing: it meets the route again only at squares that the solver has already passed, or never.
+- A false trail visits at least two squares off the route, however near they are to its wrong turn.
+- The search prefers a long route and early traps, but a maze that keeps the rules isn't refused for a short route or a weak trap.
 - The most misleading trail is the one with the best mix of depth and an early wrong turn. Depth counts only up to a limit that grows with the grid, and shuttling along one line adds none.
 - The search aims for a route of about two jumps for every five squares, and spends the other squares on traps.
 - If no board that it tries keeps every rule, the command fails, saves nothing, and leaves any pictures in the folder alone. No 3 by 3 board keeps them for a beginner.
-- Up to about 4 by 4 there are few good boards, so different seeds often give the same maze.
+- Up to about 4 by 4 there are few good boards, so different seeds often give the same maze. They need no more variety.
+- A beginner's map says that no square leads nowhere, and still shows the false trails.
 - On the map, the backward trail is numbered in the order that its solver finds it, but its arrows point the way that the rabbit jumps.
-- If a picture's name in the folder is a symbolic link, the save fails, and leaves the link and its file alone. The folder itself may be a link.
+- Under each trail's note, the map lists its squares in the order of its badges, beginning with the square that the note names. A long list wraps between squares, stays on the page and covers nothing.
+- The plan counts each number as in "Number 1: 7 squares", or "1 square" for one.
+- A plan that isn't for beginners says "Going round in circles? Go back to the rabbit and start again." A beginner's plan doesn't.
+- If a picture's name is a symbolic link or a folder, or a new picture can't be written in full, the save fails and every old picture stays exactly as it was. The folder itself may be a link.
+- If a save fails or is killed later than that, pictures may be missing, but those that remain are whole and show one maze.
+- A failed save exits with 3, names what it couldn't save, and prints no maze.
+- A save that succeeds leaves no working file, from that run or an earlier one. No save changes the user's other files.
