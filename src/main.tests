@@ -168,6 +168,20 @@ test "a picture isn't saved through a link, over a file of another name" with sc
   })
 }
 
+test "a key that is a link doesn't leave a new plan beside the old key" with scenarios {
+  with_tool(() => {
+    expect run_command("--seed 1 --changes 500 --out yard").exit_code == 0
+    before = pictures()
+    main_host().run_function(() => {
+      io.rename("yard/key.svg", "yard/copy.svg")
+      file_details.make_symlink("copy.svg", "yard/key.svg")
+    })
+
+    expect run_command("--seed 2 --changes 500 --out yard").exit_code == 3
+    expect ["plan", "copy", "map"].map(name => picture(name)) == before
+  })
+}
+
 test "whatever fails, each picture is whole, and a run that succeeds saved all three"
     with scenarios {
   with_tool(() => {
