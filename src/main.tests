@@ -1,7 +1,7 @@
 // These tests run the real main on a simulated machine.
 import file_details
 import server/scenarios {
-  CommandResult, check_concurrent, main_host, read_file, run_command, write_file,
+  CommandResult, check_concurrent, main_host, read_file, read_file_bytes, run_command, write_file,
 }
 import ./model { Model }
 import ./reading { drawn_arcs, drawn_model, tiles }
@@ -182,19 +182,93 @@ test "a key that is a link doesn't leave a new plan beside the old key" with sce
   })
 }
 
-test "whatever fails, each picture is whole, and a run that succeeds saved all three"
+const picture_names = ["plan.svg", "key.svg", "map.svg"]
+const new_maze = "--rows 3 --columns 4 --changes 200 --seed 2"
+
+// Leaves an old maze and a file of the user's in yard, and the new maze in fresh.
+fn set_up_yard() {
+  expect run_command("--rows 3 --columns 4 --changes 200 --seed 1 --out yard").exit_code == 0
+  expect run_command("{new_maze} --out fresh").exit_code == 0
+  write_file("yard/quote.txt", "keep")
+}
+
+// Each entry's name, kind, size, time and identity, and its text if it is a file.
+fn yard_contents() -> List<(Text, io.Stat, Text?)> {
+  main_host().run_function(() => io.Folder.open_to_read("yard").list()).map(entry => {
+    text = if entry.stat.kind is :file { read_file("yard/{entry.name}") } else { none }
+    (entry.name, entry.stat, text)
+  })
+}
+
+fn expect_harmless_failure(culprit: Str) {
+  before = yard_contents()
+  run = run_command("{new_maze} --out yard")
+  expect run.exit_code == 3 and run.stdout == "" and run.stderr.contains("yard/{culprit}")
+  expect yard_contents() == before
+}
+
+type Obstacle = link | broken_link | empty_folder | full_folder | read_only_file
+
+test "a name that can't be saved under leaves the folder as it was" with scenarios {
+  with_tool(() => {
+    set_up_yard()
+    (name, obstacle) = (each(picture_names), each(Obstacle.all))
+    path: Path = "yard/{name}"
+    main_host().run_function(() => {
+      io.remove(path)
+      match obstacle {
+        :link => file_details.make_symlink("quote.txt", path)
+        :broken_link => file_details.make_symlink("nowhere", path)
+        :empty_folder => io.make_folders(path)
+        :full_folder => {
+          io.make_folders(path)
+          io.save("{path}/keep.txt", "keep")
+        }
+        :read_only_file => {
+          io.save(path, "approved")
+          file_details.chmod(path, 0o444)
+        }
+      }
+    })
+
+    expect_harmless_failure(name)
+  })
+}
+
+test "a disk that fills up during any picture leaves the folder as it was" with scenarios {
+  with_tool(() => {
+    set_up_yard()
+    sizes = pictures("fresh").map(svg => svg.size)
+    index = each(0..3)
+    room = sizes[..index].sum() + each(0, sizes[index] / 2, sizes[index] - 1)
+    main_host().edit_disk(disk => disk.free_bytes = room)
+    expect_harmless_failure(picture_names[index])
+  })
+}
+
+test "however a save ends, it leaves whole pictures of one maze, and the next one tidies up"
     with scenarios {
   with_tool(() => {
-    arguments = "--rows 3 --columns 4 --changes 200"
-    expect run_command("{arguments} --seed 1 --out yard").exit_code == 0
-    expect run_command("{arguments} --seed 2 --out fresh").exit_code == 0
+    set_up_yard()
     (before, wanted) = (pictures(), pictures("fresh"))
 
-    run = simulate(() => run_command("{arguments} --seed 2 --out yard"))
-    for i, svg in pictures() {
-      expect svg == wanted[i] or (svg == before[i] and run.exit_code != 0)
-    }
+    run = simulate(() => run_command("{new_maze} --out yard"))
+    expect has_only(before) or has_only(wanted)
+    if run.exit_code == 3 { expect run.stdout == "" and run.stderr.contains("yard") }
+    if run.exit_code != 0 { expect run_command("{new_maze} --out yard").exit_code == 0 }
+
+    expect pictures() == wanted and read_file("yard/quote.txt") == "keep"
+    expect saved_names() == ["key.svg", "map.svg", "plan.svg", "quote.txt"]
   })
+}
+
+// Whether each picture in yard is either missing, or the one from this set.
+fn has_only(set: [Text]) -> Bool {
+  for i, name in picture_names {
+    if read_file_bytes("yard/{name}") is some(found) and found != set[i].bytes { return false }
+  }
+
+  true
 }
 
 test "pictures that can't be saved are reported" with scenarios {
