@@ -23,6 +23,8 @@ It prints the grid, its route, its dead ends and the command that makes it again
 
 It exits with 1 if it finds no maze, 2 for a wrong option, and 3 if a picture can't be saved.
 
+A save never leaves pictures of two mazes. If one of the three names is a link, a folder or a read-only file, or a new picture can't be written in full, every old picture stays as it was. So the disk needs room for both sets. **If a run fails or is killed later than that, pictures may be missing,** but those that remain are whole and show one maze. Run it again to get all three. That also removes any hidden working files that a killed run left.
+
 ## What's proved, and what's tested
 **Checked on every run.** The search isn't proved. Instead, every maze is checked before anything is printed or drawn, and it's proved that in a maze that passes the check (src/maze.stet):
 - the route goes from the start to the goal, and each jump is exactly as long as its square says;
@@ -42,7 +44,7 @@ It exits with 1 if it finds no maze, 2 for a wrong option, and 3 if a picture ca
 - The search finds a maze of the size that was asked for, with a long route and deep trails, and a seed repeats it.
 - The printout and the pictures are faithful. The tests read them back: the numbers, labels, colors, arcs and badges, the plan's counts, the key's instructions, and the map's trails and notes.
 - Each picture is saved under its own name, never through a link, and plan.svg shows no answer.
-- A picture is saved whole through a crash or a failing disk, and two runs into one folder leave the pictures of one maze.
+- A link, a folder, a read-only picture or a full disk leaves the folder as it was. A kill, a power cut or a failing disk leaves whole pictures of one maze, and the next save leaves no working file. Two runs into one folder leave the pictures of one maze.
 - No line or badge covers an arrowhead, a label or the middle of a square's number. No arc lies wholly under another, and each number stands out from its square.
 
 The rest of legibility is left to the eye. Where many jumps share a row or a column, mostly on the map of a large or narrow grid, arcs can run together for a stretch, and a badge can sit on two arcs or touch another badge.

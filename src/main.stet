@@ -4,6 +4,7 @@ import ./board { Grid, Side }
 import ./key
 import ./maze { Maze }
 import ./plan
+import ./saving
 import ./search { Changes, Recipe }
 import ./trap_map
 import ./wording
@@ -37,14 +38,12 @@ fn Options.recipe(self) -> Recipe {
 }
 
 fn save_pictures(path: Path, made: Maze, recipe: Recipe) {
-  // A Folder follows no link inside it, which could lead to a file of another name.
-  folder = io.Folder.open_or_create(path)
-
-  // Two runs at once must not leave the plan of one maze beside the key of another.
-  _lock = folder.lock()
-  folder.save("plan.svg", plan.draw(made.board).svg(recipe))
-  folder.save("key.svg", key.draw(made).svg(recipe))
-  folder.save("map.svg", trap_map.draw(made).svg(recipe))
+  saving.save_set(
+    path,
+    plan_svg: plan.draw(made.board).svg(recipe),
+    key_svg: key.draw(made).svg(recipe),
+    map_svg: trap_map.draw(made).svg(recipe),
+  )
 }
 
 fn main() -> u8 {

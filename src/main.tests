@@ -246,6 +246,18 @@ test "a disk that fills up during any picture leaves the folder as it was" with 
   })
 }
 
+// Some disks only say that they are full when a file is synced.
+test "a picture that can't be synced leaves the folder as it was" with scenarios {
+  with_tool(() => {
+    set_up_yard()
+    index = each(0..3)
+
+    // The first sync is for the folder's own name.
+    main_host().set_disk_fault(:error_after(1 + index))
+    expect_harmless_failure(picture_names[index])
+  })
+}
+
 test "however a save ends, it leaves whole pictures of one maze, and the next one tidies up"
     with scenarios {
   with_tool(() => {
@@ -259,6 +271,27 @@ test "however a save ends, it leaves whole pictures of one maze, and the next on
 
     expect pictures() == wanted and read_file("yard/quote.txt") == "keep"
     expect saved_names() == ["key.svg", "map.svg", "plan.svg", "quote.txt"]
+  })
+}
+
+test "a save that succeeds removes the working files of earlier runs, and no others"
+    with scenarios {
+  with_tool(() => {
+    set_up_yard()
+    for name in [".plan.svg.new", ".plan.svg.mine.saving~", "key.svg~", "map.svg.tmp"] {
+      write_file("yard/{name}", "keep")
+    }
+
+    wanted = saved_names()
+
+    // These are the names that a killed run leaves.
+    for name in [".plan.svg.4abaf57633c35eca.saving~", ".key.svg.f47024bf33abc614.saving~"] {
+      write_file("yard/{name}", "<svg")
+    }
+
+    run = simulate(() => run_command("{new_maze} --out yard"))
+    if run.exit_code != 0 { expect run_command("{new_maze} --out yard").exit_code == 0 }
+    expect saved_names() == wanted
   })
 }
 

@@ -1,0 +1,42 @@
+// Saves the three pictures as a set, so that a folder never holds pictures of two mazes.
+import file_changes { PendingFile, SaveOptions }
+import io
+
+pub fn save_set(path: Path, plan_svg: Str, key_svg: Str, map_svg: Str) {
+  // A Folder follows no link inside it, which could lead to a file of another name.
+  folder = io.Folder.open_or_create(path)
+
+  // Two runs at once take turns.
+  _lock = folder.lock()
+  with_draft(folder, "plan.svg", plan_svg, plan => {
+    with_draft(folder, "key.svg", key_svg, key => {
+      with_draft(folder, "map.svg", map_svg, map => {
+        // Three files can't be replaced in one step, so the old ones all go before a new one comes.
+        folder.remove("plan.svg")
+        folder.remove("key.svg")
+        folder.remove("map.svg")
+        plan.commit()
+        key.commit()
+        map.commit()
+      })
+    })
+  })
+}
+
+// Writes a picture in full to a working file, which is removed unless `then` commits it. This
+// removes one that a killed run left, and fails if `name` is a link, a folder or a read-only file.
+fn with_draft(folder: io.Folder, name: Str, svg: Str, then: fn(PendingFile) fails io.Error) {
+  // The draft would be refused too, but only as "access is denied".
+  if folder.stat(name)?.kind == :link { fail folder.error(name, :link) }
+
+  file_changes.with_uncommitted_file_in(folder, name, SaveOptions { mode: 0o666 }, draft => {
+    write_in_full(draft, svg) catch reason { fail folder.error(name, reason) }
+    then(draft)
+  })
+}
+
+// A commit syncs too, but by then the old pictures are gone.
+fn write_in_full(draft: PendingFile, svg: Str) {
+  draft.file.write_at(0, svg)
+  draft.file.sync()
+}
