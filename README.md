@@ -37,9 +37,10 @@ A save never leaves pictures of two mazes. If one of the three names is a link, 
 **Also proved:**
 - A jump, as those claims use the word, goes along one row or column, covers exactly its square's number, stays on the grid and never leaves the goal. Every such move counts as a jump (src/board.stet).
 - No file or folder is touched until a maze has been found (src/main.stet).
+- No old picture is removed until all three new ones have been written and synced, and no new one takes its name until all three old ones are gone (src/saving.stet). That is the order of one run's steps. What they leave on the disk is only tested.
 - Of the false trails that were found in one direction, the one that is picked for the map has the highest score for being misleading (src/trap_map.stet). The score itself, and that no trail is missed, are only tested.
 
-**Only tested.** The proofs stop at the maze, and would hold for a check that refused every board. They don't say that the route is long, or that a false trail is convincing. Tests cover the rest, mostly against a slow model of the game:
+**Only tested.** The proofs say nothing of what is drawn, and would hold for a check that refused every board. They don't say that the route is long, or that a false trail is convincing. Tests cover the rest, mostly against a slow model of the game:
 - The check accepts just the boards that keep the rules, and the search's rating agrees with it.
 - The search finds a maze of the size that was asked for, with a long route and deep trails, and a seed repeats it.
 - The printout and the pictures are faithful. The tests read them back: the numbers, labels, colors, arcs and badges, the plan's counts, the key's instructions, and the map's trails and notes.

@@ -1,8 +1,33 @@
 // Saves the three pictures as a set, so that a folder never holds pictures of two mazes.
 import file_changes { PendingFile, SaveOptions }
 import io
+import system
 
 pub fn save_set(path: Path, plan_svg: Str, key_svg: Str, map_svg: Str) {
+  // Only pictures are removed, and not until all three new ones are on the disk.
+  claim before io.Folder.remove(_, name, _) {
+    (name == "plan.svg" or name == "key.svg" or name == "map.svg")
+      and write_in_full(svg: plan_svg) returned _
+      and write_in_full(svg: key_svg) returned _
+      and write_in_full(svg: map_svg) returned _
+  }
+
+  // No new picture takes its name until every old one is gone for good.
+  claim before PendingFile.commit(_) {
+    is_removed("plan.svg") and is_removed("key.svg") and is_removed("map.svg")
+  }
+
+  // No file is changed in another way.
+  claim never uses files except [
+    files.read,
+    io.Folder.open_or_create,
+    io.Folder.lock,
+    file_changes.with_uncommitted_file_in,
+    write_in_full,
+    io.Folder.remove,
+    PendingFile.commit,
+  ]
+
   // A Folder follows no link inside it, which could lead to a file of another name.
   folder = io.Folder.open_or_create(path)
 
@@ -23,6 +48,8 @@ pub fn save_set(path: Path, plan_svg: Str, key_svg: Str, map_svg: Str) {
   })
 }
 
+spec fn is_removed(name: Str) -> Bool { io.Folder.remove(path: name, durable: true) returned _ }
+
 // Writes a picture in full to a working file, which is removed unless `then` commits it. This
 // removes one that a killed run left, and fails if `name` is a link, a folder or a read-only file.
 fn with_draft(folder: io.Folder, name: Str, svg: Str, then: fn(PendingFile) fails io.Error) {
@@ -37,6 +64,11 @@ fn with_draft(folder: io.Folder, name: Str, svg: Str, then: fn(PendingFile) fail
 
 // A commit syncs too, but by then the old pictures are gone.
 fn write_in_full(draft: PendingFile, svg: Str) {
+  claim if succeeds { system.OpenFile.sync returned _ }
+  claim before system.OpenFile.sync(_) {
+    system.OpenFile.write_at(at: 0, data: svg.bytes) returned _
+  }
+
   draft.file.write_at(0, svg)
   draft.file.sync()
 }
