@@ -85,6 +85,15 @@ test "a search that finds nothing says so" with scenarios {
   })
 }
 
+test "a beginner's 3 by 3 is refused as a wrong option" with scenarios {
+  with_tool(() => {
+    stderr = "rabbit-jumps: --beginner needs a grid larger than 3 by 3\n"
+    expect run_command("--rows 3 --columns 3 --beginner --changes 500 --out yard")
+      == CommandResult { exit_code: 2, stderr }
+    expect not main_host().run_function(() => io.exists("yard"))
+  })
+}
+
 test "a number that is out of range is refused" with scenarios {
   with_tool(() => {
     arguments = each("--rows 2", "--columns 11", "--changes 0", "--seed -1", "--seed carrot")
