@@ -85,6 +85,16 @@ test "a search that finds nothing says so" with scenarios {
   })
 }
 
+test "wherever more changes are advised, more changes find a maze" with scenarios {
+  with_tool(() => {
+    request = "--rows {each(3..=10)} --columns {each(3..=10)}{each("", " --beginner")} --seed 1"
+    is_advised = run_command("{request} --changes 1").stderr.contains("Try more --changes")
+    if is_advised {
+      expect [300, 3000].any(changes => run_command("{request} --changes {changes}").exit_code == 0)
+    }
+  })
+}
+
 test "a beginner's 3 by 3 is refused as a wrong option" with scenarios {
   with_tool(() => {
     stderr = "rabbit-jumps: --beginner needs a grid larger than 3 by 3\n"
