@@ -26,7 +26,8 @@ None.
 - The search prefers a long route and early traps, but a maze that keeps the rules isn't refused for a short route or a weak trap.
 - The most misleading trail is the one with the best mix of depth and an early wrong turn. Depth counts only up to a limit that grows with the grid, and shuttling along one line adds none.
 - The search aims for a route of about two jumps for every five squares, and spends the other squares on traps.
-- If no board that it tries keeps every rule, the command fails, saves nothing, and leaves any pictures in the folder alone. No 3 by 3 board keeps them for a beginner.
+- If no board that it tries keeps every rule, the command fails, saves nothing, and leaves any pictures in the folder alone.
+- No 3 by 3 board keeps the rules for a beginner, so that is refused at once, whatever the seed and the changes: exit 2, nothing saved, and `rabbit-jumps: --beginner needs a grid larger than 3 by 3` on standard error.
 - Up to about 4 by 4 there are few good boards, so different seeds often give the same maze. They need no more variety.
 - A beginner's map says that no square leads nowhere, and still shows the false trails.
 - On the map, the backward trail is numbered in the order that its solver finds it, but its arrows point the way that the rabbit jumps.

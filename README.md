@@ -42,7 +42,7 @@ A save never leaves pictures of two mazes. If one of the three names is a link, 
 
 **Only tested.** The proofs say nothing of what is drawn, and would hold for a check that refused every board. They don't say that the route is long, or that a false trail is convincing. Tests cover the rest, mostly against a slow model of the game:
 - The check accepts just the boards that keep the rules, and the search's rating agrees with it.
-- The search finds a maze of the size that was asked for, with a long route and deep trails, and a seed repeats it.
+- The search finds a maze of the size that was asked for, with a long route and deep trails, and a seed repeats it. Every size and level that the options accept has a maze.
 - The printout and the pictures are faithful. The tests read them back: the numbers, labels, colors, arcs and badges, the plan's counts, the key's instructions, and the map's trails and notes.
 - Each picture is saved under its own name, never through a link, and plan.svg shows no answer.
 - A link, a folder, a read-only picture or a full disk leaves the folder as it was. A kill, a power cut or a failing disk leaves whole pictures of one maze, and the next save leaves no working file. Two runs into one folder leave the pictures of one maze.

@@ -48,6 +48,12 @@ fn save_pictures(path: Path, made: Maze, recipe: Recipe) {
 
 fn main() -> u8 {
   options = cli.read<Options>("rabbit-jumps") catch e { return cli.report(e) }
+
+  // No such maze exists, so no search could find one.
+  if options.beginner and options.rows == 3 and options.columns == 3 {
+    return io.report(2, "rabbit-jumps: --beginner needs a grid larger than 3 by 3")
+  }
+
   recipe = options.recipe()
   made = search.make_maze(recipe) else return io.report(
     1,

@@ -80,7 +80,7 @@ test "the grid is 6 by 6, and gets 200000 changes, unless the options say otherw
 test "a search that finds nothing says so" with scenarios {
   with_tool(() => {
     stderr = "rabbit-jumps: no maze was found. Try more --changes, or a larger grid.\n"
-    expect run_command("--rows 3 --columns 3 --beginner --changes 500")
+    expect run_command("--rows 10 --columns 10 --seed 1 --changes 1")
       == CommandResult { exit_code: 1, stderr }
   })
 }
@@ -98,7 +98,8 @@ test "wherever more changes are advised, more changes find a maze" with scenario
 test "a beginner's 3 by 3 is refused as a wrong option" with scenarios {
   with_tool(() => {
     stderr = "rabbit-jumps: --beginner needs a grid larger than 3 by 3\n"
-    expect run_command("--rows 3 --columns 3 --beginner --changes 500 --out yard")
+    effort = each("--changes 500", "", "--seed 1 --changes 1000000000")
+    expect run_command("--rows 3 --columns 3 --beginner {effort} --out yard")
       == CommandResult { exit_code: 2, stderr }
     expect not main_host().run_function(() => io.exists("yard"))
   })
@@ -152,7 +153,7 @@ test "each picture is saved under its own name, so the plan gives nothing away" 
 
 test "a search that finds nothing makes no folder, and leaves old pictures alone" with scenarios {
   with_tool(() => {
-    hopeless = each("--rows 3 --columns 3 --beginner --changes 500", "--seed 1 --changes 1")
+    hopeless = each("--rows 3 --columns 4 --beginner --seed 1 --changes 1", "--seed 1 --changes 1")
     expect run_command("{hopeless} --out yard").exit_code == 1
     expect not main_host().run_function(() => io.exists("yard"))
 
