@@ -10,7 +10,7 @@ It prints the grid, its route, its dead ends and the command that makes it again
 
 | File | What it shows |
 |-|-|
-| plan.svg | The grid to paint, and how many squares of each number it takes |
+| plan.svg | The grid to paint, and how many squares of each number it takes. Unless it's for beginners, it tells a child who is going round in circles to start again |
 | key.svg | The shortest route, as numbered arcs and in words |
 | map.svg | The squares that lead nowhere, and the most misleading trail in each direction |
 

@@ -151,6 +151,16 @@ test "each picture is saved under its own name, so the plan gives nothing away" 
   })
 }
 
+test "the plan tells a child to start again, unless it is for beginners" with scenarios {
+  with_tool(() => {
+    level = each("", " --beginner")
+    expect run_command("--rows 5 --columns 4{level} --seed 3 --changes 2000 --out yard").exit_code
+      == 0
+    advice = ">Going round in circles? Go back to the rabbit and start again.<"
+    expect picture("plan").contains(advice) == (level == "")
+  })
+}
+
 test "a search that finds nothing makes no folder, and leaves old pictures alone" with scenarios {
   with_tool(() => {
     hopeless = each("--rows 3 --columns 4 --beginner --seed 1 --changes 1", "--seed 1 --changes 1")

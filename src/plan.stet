@@ -1,5 +1,6 @@
 // The plan that the painter works from. It gives nothing away.
 import ./board { Board, Length }
+import ./maze { Level }
 import ./sheet { Paint, Sheet }
 
 const goal_color = "#e4f1d9"
@@ -16,14 +17,20 @@ table color_of(number: Length) -> Str {
   9 => "#b9c2cf"
 }
 
-pub fn draw(board: Board) -> Sheet {
+// A beginner is never stuck, so has no need to start again.
+table advice_for(level: Level) -> Str? {
+  :standard => "Going round in circles? Go back to the rabbit and start again."
+  :beginner => none
+}
+
+pub fn draw(board: Board, level: Level) -> Sheet {
   drawing = sheet.squares(board, 60, square => {
     Paint { fill: if board.number(square) is some(number) { color_of(number) } else { goal_color } }
   })
 
   notes = Set.of(board.numbers).keys().sorted().map(number => {
     count = board.numbers.count(other => other == number)
-    sheet.swatch_note(color_of(number), "Number {number}: paint {count}")
+    sheet.swatch_note(color_of(number), "Number {number}: {count.with_noun("square", "squares")}")
   })
 
   Sheet {
@@ -32,5 +39,6 @@ pub fn draw(board: Board) -> Sheet {
     drawing,
     notes,
     note_width: 200,
+    advice: advice_for(level),
   }
 }

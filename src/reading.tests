@@ -93,6 +93,51 @@ pub fn note_places(svg: Str) -> List<(F64, F64)> {
   note_groups(svg).flat_map(group => points_after(group.cut(')').0, "("))
 }
 
+// The room that some words take on the page.
+data Extent { left: F64, top: F64, right: F64, bottom: F64 }
+
+// In ems, and enough for DejaVu Sans, a wide font that may stand in for Helvetica.
+table width_of(letter: Char) -> F64 {
+  ' '       => 0.32
+  'A'..='Z' => 0.78
+  '0'..='9' => 0.64
+  else      => 0.58
+}
+
+fn attribute(tag: Str, name: Str) -> F64? { between(tag, " {name}=\"", "\"")?.to_float() }
+
+// The extent of each text from the notes on, measured from the grid's top left corner.
+fn extents_below_grid(svg: Str) -> List<Extent> {
+  (_, some(section)) = svg.cut_text("<g font-size=\"15\">") else panic("there are no notes")
+  section.split_text("</text>").filter_map(piece => {
+    (before, text) = piece.cut_text("<text")
+    (tag, some(words)) = (try text).cut('>') else panic("a text can't be read")
+    (x, y) = points_after(before, "translate(").last() else (0.0, 0.0)
+    left = x + (attribute(tag, "x") else panic("a text has no x"))
+    baseline = y + (attribute(tag, "y") else panic("a text has no y"))
+    size = attribute(tag, "font-size") else 15.0
+    right = left + size * words.char_list().sum(letter => width_of(letter))
+    Extent { left, top: baseline - size, right, bottom: baseline + size / 3.0 }
+  })
+}
+
+// All the words below the grid are on the page, and clear of the squares and of each other.
+pub fn expect_clear_lines(svg: Str) {
+  (width, height) = points_after(svg.cut_text("\" width=").0, "viewBox=\"0 0 ")[0]
+  (x, y) = points_after(svg.cut_text("<text").0, "translate(")[0]
+  painted = tiles(svg)
+  extents = extents_below_grid(svg)
+  expect extents.size > note_groups(svg).size
+  for i, one in extents {
+    expect x + one.left > 0.0 and x + one.right < width and y + one.bottom < height
+    expect one.top > F64(painted[painted.size - 1].y + 50)
+    for other in extents[..i] {
+      is_beside = one.right < other.left or other.right < one.left
+      expect is_beside or one.bottom < other.top or other.bottom < one.top
+    }
+  }
+}
+
 // The letter of a column or the number of a row, and where its middle is.
 pub data Label { x: F64, y: F64, text: Text }
 

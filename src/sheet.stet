@@ -27,6 +27,8 @@ pub data Sheet {
   // of its own origin.
   notes: List<Html>,
   note_width: Int = min_text_width,
+  // This has a line to itself, below the notes.
+  advice: Text? = none,
 }
 
 pub fn Sheet.svg(self, recipe: Recipe) -> Text {
@@ -35,8 +37,6 @@ pub fn Sheet.svg(self, recipe: Recipe) -> Text {
   left = (grid.columns * square_width - text_width) / 2
   notes_top = grid.rows * square_width + 40
   note_rows = @notes.size.ceil_div(text_width / @note_width)
-  footer = notes_top + note_rows * line_height + 16
-  (width, height) = (text_width + 2 * margin, heading_height + footer + 30)
 
   var notes = List<Html>()
   for i, note in @notes {
@@ -45,6 +45,14 @@ pub fn Sheet.svg(self, recipe: Recipe) -> Text {
     )
   }
 
+  var next_line = notes_top + note_rows * line_height
+  if @advice is some(advice) {
+    notes.push("<text class=\"advice\" x=\"{left}\" y=\"{next_line + 5}\">{advice}</text>\n")
+    next_line += line_height
+  }
+
+  footer = next_line + 16
+  (width, height) = (text_width + 2 * margin, heading_height + footer + 30)
   page: Html = """
     <svg xmlns="http://www.w3.org/2000/svg" viewBox="0 0 {width} {height}" width="{width}" height="{height}" font-family="Helvetica, Arial, sans-serif" fill="{ink}">
     <title>{@title}</title>

@@ -63,7 +63,7 @@ fn expect_contrast(svg: Str, at_least: Int) {
 
 test "every number stands out from its square" {
   board = board_of("9876543219 1111111111 123451234*")
-  expect_contrast(svg_of(plan.draw(board), board.grid), 125)
+  expect_contrast(svg_of(plan.draw(board, :standard), board.grid), 125)
 
   // These fade the numbers that are off the route, on purpose.
   (made, recipe) = quick_maze(Grid { rows: 6, columns: 6 }, :standard)
