@@ -68,8 +68,8 @@ fn square_at(all: [Tile], point: (F64, F64)) -> Int {
     else panic("an arc ends outside every square")
 }
 
-// A line below the grid: its words, and the color of the swatch, arrow or numeral before them.
-pub data Note { color: Text, numeral: Text, words: Text }
+// A line below the grid: its words, and the color of any swatch, arrow or numeral before them.
+pub data Note { color: Text?, numeral: Text, words: Text }
 
 pub fn notes(svg: Str) -> List<Note> {
   note_groups(svg).map(group => note(group) else panic("a note can't be read"))
@@ -83,7 +83,7 @@ fn note_groups(svg: Str) -> List<Str> {
 fn note(group: Str) -> Note? {
   (mark, rest) = group.cut_text("<text x=\"32\" y=\"5\">")
   Note {
-    color: "#{try between(mark, "fill=\"#", "\"")}",
+    color: between(mark, "fill=\"#", "\"").map(digits => "#{digits}"),
     numeral: between(between(mark, "<text", "/text>") else "", ">", "<") else "",
     words: (try rest).cut('<').0,
   }

@@ -130,3 +130,6 @@ pub fn swatch_note(fill: Str, meaning: Str) -> Html {
     <rect y="-11" width="22" height="22" rx="4" fill="{fill}"/><text x="32" y="5">{meaning}</text>
     """
 }
+
+// A note with no mark before it, which lines up with the words of the others.
+pub fn plain_note(words: Str) -> Html { "<text x=\"32\" y=\"5\">{words}</text>" }

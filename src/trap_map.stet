@@ -1,7 +1,7 @@
 // The map of the squares that lead nowhere, with the most misleading trail in each direction.
 import markup
 import ./arcs { Arc }
-import ./board { Square }
+import ./board { Grid, Square }
 import ./maze { Maze }
 import ./rating
 import ./sheet { Paint, Sheet, off_route, on_route }
@@ -11,6 +11,9 @@ import ./wording { square_name }
 const dead_end = Paint { fill: "#5d596b", number: "white" }
 const forward_color = "#d9480f"
 const backward_color = "#1c7ed6"
+
+// This many of the widest names, such as G10, fit across the narrowest page.
+const names_per_line = 15
 
 pub fn draw(made: Maze) -> Sheet {
   grid = made.board.grid
@@ -27,12 +30,14 @@ pub fn draw(made: Maze) -> Sheet {
   backward = best_trail(made, made.traps.backward).squares
   (turn, origin) = (square_name(grid, forward[0]), square_name(grid, backward[0]))
   notes.push(arcs.note(forward_color, "A false trail for the rabbit, after a wrong turn at {turn}"))
+  notes.append(listing(grid, forward))
   notes.push(
     arcs.note(
       backward_color,
       "A false trail for someone who works backward, traced back from {origin}",
     )
   )
+  notes.append(listing(grid, backward))
 
   // These are numbered as the solver finds them, but they point the way that the rabbit jumps.
   traced =
@@ -46,6 +51,13 @@ pub fn draw(made: Maze) -> Sheet {
     drawing: "{squares}{arcs.draw(grid, jumps)}",
     notes,
   }
+}
+
+// A trail in words, as a note for each line.
+fn listing(grid: Grid, trail: [Square]) -> List<Html> {
+  trail.chunks(names_per_line).map(line => {
+    sheet.plain_note(line.map(square => square_name(grid, square)).join(" "))
+  })
 }
 
 fn best_trail(made: Maze, trails: [FalseTrail]) -> FalseTrail {

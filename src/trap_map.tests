@@ -1,7 +1,10 @@
 import ./marks { covered_labels, hidden_arcs }
 import ./maze { Level }
-import ./reading { drawn_arcs, drawn_model, drawn_name, notes, tiles }
-import ./samples { board_of, quick_maze, shapes, svg_of }
+import ./reading {
+  drawn_arcs, drawn_model, drawn_name, expect_clear_lines, note_places, notes, tiles,
+}
+import ./samples { board_of, quick_maze, random_board, shapes, svg_of }
+import ./search { Recipe }
 
 test "the dark squares are just those that lead nowhere" {
   (made, recipe) = quick_maze(each(shapes), each(Level.all))
@@ -40,13 +43,13 @@ test "the notes explain the colors, and name the square where each drawn trail b
     drawn_arcs(svg).filter(arc => arc.number == 1) else panic("there should be two trails")
   expect (forward.color, backward.color) == (forward_color, backward_color)
   (turn, origin) = (drawn_name(svg, forward.from), drawn_name(svg, backward.to))
-  wanted: List<(Text, Text)> = [
+  wanted: List<(Text?, Text)> = [
     (dead_end.fill, "Leads nowhere: from here you can only go round in circles"),
     (on_route.fill, "On the shortest route"),
     (forward.color, "A false trail for the rabbit, after a wrong turn at {turn}"),
     (backward.color, "A false trail for someone who works backward, traced back from {origin}"),
   ]
-  expect notes(svg).map(note => (note.color, note.words))
+  expect notes(svg).filter(note => note.color is not none).map(note => (note.color, note.words))
     == if recipe.level is :beginner { wanted[1..] } else { wanted }
 }
 
@@ -64,10 +67,65 @@ fn expect_loop(way: [Int], steps: [(Int, Int)]) {
 // The squares of the forward and of the backward trail, each in the order that its solver sees
 // them.
 fn drawn_trails(made: Maze) -> (List<Int>, List<Int>) {
-  drawn = drawn_arcs(svg_of(draw(made), made.board.grid))
+  drawn = drawn_arcs(svg_of(draw(made), made.board.grid)).sorted_by(arc => arc.number)
   forward = drawn.filter(arc => arc.color == forward_color)
   backward = drawn.filter(arc => arc.color == backward_color)
   ([forward[0].from] + forward.map(arc => arc.to), [backward[0].to] + backward.map(arc => arc.from))
+}
+
+// The lines that come directly under the note of this color on the page, joined together.
+fn listed_under(svg: Str, color: Str) -> Text {
+  expect note_places(svg).map(place => place.1).is_sorted()
+  all = notes(svg)
+  heading = all.find_where(note => note.color == color) else panic("a trail has no note")
+  below = all[heading + 1..]
+  count = below.find_where(note => note.color is not none) else below.size
+  below[..count].map(note => note.words).join(" ")
+}
+
+test "the words and the arcs give the same two trails" (grid: Grid, level: Level, seed: u64) {
+  made = search.make_maze(Recipe { grid, level, seed, changes: 300 }) else return
+  expect_listed_trails(made)
+}
+
+test "the words and the arcs agree where a list wraps" {
+  rows = """
+    5255774867 6153567241 7821475213 1763131585 8572425182
+    6875455576 7611415673 1764265235 1762245816 444932451*
+    """
+  made = Maze.of(board_of(rows), :standard)
+  (forward, backward) = drawn_trails(made)
+  expect min(forward.size, backward.size) > names_per_line
+  expect_listed_trails(made)
+}
+
+fn expect_listed_trails(made: Maze) {
+  svg = svg_of(draw(made), made.board.grid)
+  (forward, backward) = drawn_trails(made)
+  expect listed_under(svg, forward_color) == drawn_names(svg, forward)
+  expect listed_under(svg, backward_color) == drawn_names(svg, backward)
+  expect_clear_lines(svg)
+}
+
+fn drawn_names(svg: Str, squares: [Int]) -> Text {
+  squares.map(square => drawn_name(svg, square)).join(" ")
+}
+
+test "the map of seed 1 lists its two trails" {
+  made = Maze.of(board_of("512241 423145 531312 441242 233243 44412*"), :standard)
+  svg = svg_of(draw(made), made.board.grid)
+  expect listed_under(svg, forward_color) == "F1 F2 A2 E2 E6 C6 C2 C5 F5 F2"
+  expect listed_under(svg, backward_color) == "B2 B1 D1 D2 D4 C4 C3 C1 B1"
+}
+
+test "even a list of every square wraps between squares, and stays on the page" {
+  grid = Grid { rows: each(3, 10), columns: each(3, 6, 10) }
+  trail: List<Square> = List.filled_by(grid.size(), square => square)
+  drawing = sheet.squares(random_board(grid, 1), 36, _ => off_route)
+  svg = svg_of(Sheet { title: "", subtitle: "", drawing, notes: listing(grid, trail) }, grid)
+  expect notes(svg).map(note => note.words).join(" ")
+    == drawn_names(svg, trail.map(square => Int(square)))
+  expect_clear_lines(svg)
 }
 
 test "of several trails, the map draws one that is both early and deep" {
