@@ -45,7 +45,7 @@ A save never leaves pictures of two mazes. If one of the three names is a link, 
 - The search finds a maze of the size that was asked for, with a long route and deep trails, and a seed repeats it. Every size and level that the options accept has a maze.
 - The printout and the pictures are faithful. The tests read them back: the numbers, labels, colors, arcs and badges, the plan's counts and advice, the key's instructions, and the map's trails and notes. The map's words and its arcs give the same two trails.
 - Each picture is saved under its own name, never through a link, and plan.svg shows no answer.
-- A link, a folder, a read-only picture or a full disk leaves the folder as it was. A kill, a power cut or a failing disk leaves whole pictures of one maze, and the next save leaves no working file. Two runs into one folder leave the pictures of one maze.
+- A link, a folder, a read-only picture or a disk with no room for the new pictures leaves the folder as it was. A kill, a power cut or a failing disk leaves whole pictures of one maze, and the next save leaves no working file. Two runs into one folder leave the pictures of one maze.
 - No line or badge covers an arrowhead, a label or the middle of a square's number. No arc lies wholly under another, and each number stands out from its square. The words below the plan and the map stay on the page and clear of each other, by an estimate of the font's widths.
 
 The rest of legibility is left to the eye. Where many jumps share a row or a column, mostly on the map of a large or narrow grid, arcs can run together for a stretch, and a badge can sit on two arcs or touch another badge. The words below the grid give the same jumps.

@@ -86,10 +86,12 @@ test "a search that finds nothing says so" with scenarios {
 }
 
 test "wherever more changes are advised, more changes find a maze" with scenarios {
+  set_time_limit(120s)
   with_tool(() => {
     request = "--rows {each(3..=10)} --columns {each(3..=10)}{each("", " --beginner")} --seed 1"
-    is_advised = run_command("{request} --changes 1").stderr.contains("Try more --changes")
-    if is_advised {
+    first = run_command("{request} --changes 1")
+    expect (first.exit_code == 2) == request.starts_with("--rows 3 --columns 3 --beginner")
+    if first.stderr.contains("Try more --changes") {
       expect [300, 3000].any(changes => run_command("{request} --changes {changes}").exit_code == 0)
     }
   })
