@@ -12,7 +12,9 @@ None.
 6. Every maze has a false trail from the start's side, and one for people who work backward.
 7. However a save ends, it never leaves a picture of the new maze beside a picture of the old one.
 8. The map's words and its arcs give the same two trails, square for square.
-9. A command that is printed on an existing sheet still makes the same maze, with the same printout.
+9. The command on any sheet, old or new, makes the same maze again, with the same printout.
+10. A maze keeps every limit that was given, as well as every rule above. A near miss is never handed out.
+11. The Difficulty line is true of the maze that it's shown with.
 
 ## Other rules
 - Jumps go along a row or a column. They are never diagonal, and never leave the grid or wrap around it.
@@ -25,9 +27,16 @@ None.
 - A false trail visits at least two squares off the route, however near they are to its wrong turn.
 - The search prefers a long route and early traps, but a maze that keeps the rules isn't refused for a short route or a weak trap.
 - The most misleading trail is the one with the best mix of depth and an early wrong turn. Depth counts only up to a limit that grows with the grid, and shuttling along one line adds none.
-- The search aims for a route of about two jumps for every five squares, and spends the other squares on traps.
+- The search aims for a route of about two jumps for every five squares, and spends the other squares on traps. Under limits it aims as near to that as they allow.
 - If no board that it tries keeps every rule, the command fails, saves nothing, and leaves any pictures in the folder alone.
 - No 3 by 3 board keeps the rules for a beginner, so that is refused at once, whatever the seed and the changes: exit 2, nothing saved, and `rabbit-jumps: --beginner needs a grid larger than 3 by 3` on standard error.
+- A limit that's malformed, out of bounds or a backward range exits with 2, and names its option.
+- If all of `--jumps` is below the jumps that it takes to get down and across, that is refused at once: exit 2, and `rabbit-jumps: --jumps is too low: this grid needs at least 6`, with the grid's own figure.
+- Any other search with limits that finds nothing exits with 1, and says `rabbit-jumps: no maze was found within these limits. Loosen them, or try more --changes.` That includes limits that no maze could keep.
+- A wander is rounded before it's compared with `--wander` or with a million. An exact half may go either way.
+- The printout has the Difficulty line only if a limit was given. The key always has it, and the plan and the map never do.
+- The command lists the limits that were given just before `--seed`, in the order `--jumps`, `--longest`, `--wander`. The range `5-5` is written `5`.
+- On a sheet, a command that is too long for one line wraps between options, and stays on the page.
 - Up to about 4 by 4 there are few good boards, so different seeds often give the same maze. They need no more variety.
 - A beginner's map says that no square leads nowhere, and still shows the false trails.
 - On the map, the backward trail is numbered in the order that its solver finds it, but its arrows point the way that the rabbit jumps.
