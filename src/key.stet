@@ -23,6 +23,7 @@ pub fn draw(made: Maze) -> Sheet {
     drawing: "{squares}{arcs.draw(made.board.grid, jumps)}",
     notes: jumps.map(jump => instruction(made.board, jump)),
     note_width: 200,
+    advice: wording.difficulty(made.board),
   }
 }
 

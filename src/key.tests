@@ -1,6 +1,8 @@
 import ./marks { covered_heads }
 import ./maze { Level }
-import ./reading { Note, drawn_arcs, drawn_model, drawn_name, notes, points_after, tiles }
+import ./reading {
+  Note, drawn_arcs, drawn_model, drawn_name, expect_clear_lines, notes, points_after, tiles,
+}
 import ./samples { board_of, quick_maze, shapes, svg_of }
 
 fn key_of(grid: Grid, level: Level) -> Text {
@@ -33,6 +35,12 @@ test "the arcs and the words give the only shortest route through the drawn numb
     sentence = "{drawn_name(svg, arc.from)}, {words} to {drawn_name(svg, arc.to)}"
     expect instructions[i] == Note { color: arc.color, numeral: "{i + 1}", words: sentence }
   }
+}
+
+test "the key says how hard the drawn maze is, clear of its other words" {
+  svg = key_of(each(shapes), each(Level.all))
+  expect drawn_model(svg).difficulty_lines().any(line => svg.contains(">{line}</text>"))
+  expect_clear_lines(svg)
 }
 
 test "the bright squares are just those of the route" {

@@ -153,6 +153,16 @@ test "each picture is saved under its own name, so the plan gives nothing away" 
   })
 }
 
+test "with no limits, only the key has the Difficulty line" with scenarios {
+  with_tool(() => {
+    run = run_command(
+      "--rows 5 --columns 4{each("", " --beginner")} --seed 3 --changes 2000 --out yard"
+    )
+    expect not run.stdout.contains("Difficulty")
+    expect pictures().map(svg => svg.contains("Difficulty")) == [false, true, false]
+  })
+}
+
 test "the plan tells a child to start again, unless it is for beginners" with scenarios {
   with_tool(() => {
     level = each("", " --beginner")

@@ -1,4 +1,5 @@
 // A slow and obvious version of the game, written from the spec. It calls none of the program.
+import big { Integer }
 
 // The numbers as they are painted, row by row, with 0 for the goal.
 pub data Model { columns: Int, numbers: List<Int> }
@@ -75,4 +76,60 @@ pub fn Model.false_trails(self, route: [Int], is_backward: Bool) -> List<(Int, I
   }
 
   trails
+}
+
+// The wander as an exact fraction. From each square it is one jump more than the mean of the
+// wanders from its landings, where a dead end stands for the start. Bareiss's method solves that.
+pub fn Model.exact_wander(self) -> (Integer, Integer) {
+  dead_ends = @dead_ends()
+  var equations = List.filled_by(@goal(), square => {
+    // The constant, and then a factor for each square.
+    var terms = List.filled(@goal() + 1, 0)
+    for landing in @landings(square) {
+      terms[0] += 1
+      terms[1 + square] += 1
+      if landing != @goal() {
+        terms[if dead_ends.has(landing) { 1 } else { 1 + landing }] -= 1
+      }
+    }
+
+    terms.map(term => Integer.from_int(term))
+  })
+
+  var divisor = Integer.from_int(1)
+  for last in reverse 1..@goal() {
+    pivot = equations.remove(last)
+    for edit terms in equations {
+      for i in 0..=last {
+        crossed = terms[i].mul(pivot[1 + last]).sub(pivot[i].mul(terms[1 + last]))
+        terms[i] = crossed.div_rem_floor(divisor)?.quotient else panic("a pivot is 0")
+      }
+    }
+
+    divisor = pivot[1 + last]
+  }
+
+  (equations[0][0], equations[0][1])
+}
+
+// The whole numbers that are nearest to the wander: one, or two for an exact half.
+pub fn Model.rounded_wanders(self) -> List<Integer> {
+  (top, bottom) = @exact_wander()
+  division = top.div_rem_floor(bottom) else panic("the goal can't be reached")
+  (below, above) = (division.quotient, division.quotient.add_int(1))
+  match division.remainder.mul_int(2).compare(bottom) {
+    0 => [below, above]
+    1 => [above]
+    else => [below]
+  }
+}
+
+// Each Difficulty line that would be true.
+pub fn Model.difficulty_lines(self) -> List<Text> {
+  largest = @numbers.max() else panic("a board has numbers")
+  @rounded_wanders().map(wander => {
+    is_over = wander.compare(Integer.from_int(1000000)) > 0
+    amount = if is_over { "over 1000000" } else { "about {wander}" }
+    "Difficulty: numbers up to {largest}, {amount} jumps at random"
+  })
 }

@@ -106,19 +106,43 @@ table width_of(letter: Char) -> F64 {
 
 fn attribute(tag: Str, name: Str) -> F64? { between(tag, " {name}=\"", "\"")?.to_float() }
 
-// The extent of each text from the notes on, measured from the grid's top left corner.
+// The extent of each line of text from the notes on, measured from the grid's top left corner.
 fn extents_below_grid(svg: Str) -> List<Extent> {
   (_, some(section)) = svg.cut_text("<g font-size=\"15\">") else panic("there are no notes")
-  section.split_text("</text>").filter_map(piece => {
-    (before, text) = piece.cut_text("<text")
-    (tag, some(words)) = (try text).cut('>') else panic("a text can't be read")
-    (x, y) = points_after(before, "translate(").last() else (0.0, 0.0)
-    left = x + (attribute(tag, "x") else panic("a text has no x"))
-    baseline = y + (attribute(tag, "y") else panic("a text has no y"))
-    size = attribute(tag, "font-size") else 15.0
-    right = left + size * words.char_list().sum(letter => width_of(letter))
-    Extent { left, top: baseline - size, right, bottom: baseline + size / 3.0 }
-  })
+  var extents = List<Extent>(), origin = (0.0, 0.0)
+  for piece in section.split_text("</text>") {
+    (before, some(text)) = piece.cut_text("<text") else continue
+    lines = text.replace("</tspan>", "").split_text("<tspan").map(line => "{line}")
+
+    // A note may have several texts in one group.
+    if before.contains("</g>") { origin = (0.0, 0.0) }
+    origin = points_after(before, "translate(").last() else origin
+    (x, y) = origin
+    size = attribute(lines[0], "font-size") else 15.0
+    var baseline = y + (attribute(lines[0], "y") else panic("a text has no y"))
+    for line in lines {
+      (tag, some(words)) = line.cut('>') else panic("a text can't be read")
+      anchor = x + (attribute(tag, "x") else panic("a text has no x"))
+      baseline += attribute(tag, "dy") else 0.0
+      width = size * words.char_list().sum(letter => width_of(letter))
+      left = if tag.contains("text-anchor=\"end\"") { anchor - width } else { anchor }
+      extents.push(Extent {
+        left,
+        top: baseline - size,
+        right: left + width,
+        bottom: baseline + size / 3.0,
+      })
+    }
+  }
+
+  extents
+}
+
+// The lines of the last text on the page, which is the command.
+pub fn command_lines(svg: Str) -> List<Text> {
+  pieces = svg.split_text("<text").list()
+  pieces[pieces.size - 1].split_text("<tspan")
+    .map(line => "{between(line, ">", "<") else panic("a line can't be read")}")
 }
 
 // All the words below the grid are on the page, and clear of the squares and of each other.

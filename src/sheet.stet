@@ -16,6 +16,10 @@ const margin = 72
 const heading_height = 154
 const min_text_width = 600
 
+// The command's lines are this far apart, and each of its letters is allowed this much room.
+const command_line_height = 18
+const command_letter_width = 6.5
+
 const rabbit: Html = embed "art/rabbit.html"
 const carrot: Html = embed "art/carrot.html"
 
@@ -52,7 +56,9 @@ pub fn Sheet.svg(self, recipe: Recipe) -> Text {
   }
 
   footer = next_line + 16
-  (width, height) = (text_width + 2 * margin, heading_height + footer + 30)
+  command = wrapped(wording.command(recipe), text_width)
+  bottom = footer + (command.size - 1) * command_line_height
+  (width, height) = (text_width + 2 * margin, heading_height + bottom + 30)
   page: Html = """
     <svg xmlns="http://www.w3.org/2000/svg" viewBox="0 0 {width} {height}" width="{width}" height="{height}" font-family="Helvetica, Arial, sans-serif" fill="{ink}">
     <title>{@title}</title>
@@ -63,11 +69,31 @@ pub fn Sheet.svg(self, recipe: Recipe) -> Text {
     <g font-size="16" text-anchor="middle" fill="#6f6c78">{edge_labels(grid)}</g>
     {@drawing}
     <g font-size="15">{notes}</g>
-    <text x="{left}" y="{footer}" font-size="12" fill="#6f6c78">{wording.command(recipe)}</text>
+    <text x="{left}" y="{footer}" font-size="12" fill="#6f6c78">{command[0]}{further_lines(command[1..], left)}</text>
     </g>
     </svg>
     """
   page.xml() + "\n"
+}
+
+// Breaks a command only before an option. A line keeps the space at its end, so that the lines
+// still make one command when they're copied from the picture.
+fn wrapped(command: Str, width: Int) -> List<Text> {
+  var lines = List<Text>(), line = ""
+  for i, part in command.split_text("--").list() {
+    option = if i == 0 { "{part}" } else { "--{part}" }
+    if F64(line.size + option.size) * command_letter_width > F64(width) {
+      lines.push(replace(edit line, ""))
+    }
+
+    line += option
+  }
+
+  lines + [line]
+}
+
+fn further_lines(lines: [Text], left: Int) -> List<Html> {
+  lines.map(line => "<tspan x=\"{left}\" dy=\"{command_line_height}\">{line}</tspan>")
 }
 
 fn placed(x: Int, y: Int, content: Html) -> Html {

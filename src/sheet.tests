@@ -1,6 +1,8 @@
 import ./key
 import ./plan
-import ./reading { drawn_name, labels, note_places, points_after, tiles }
+import ./reading {
+  command_lines, drawn_name, expect_clear_lines, labels, note_places, points_after, tiles,
+}
 import ./samples { board_of, quick_maze, random_board, svg_of }
 import ./trap_map
 
@@ -45,6 +47,26 @@ test "the squares, labels and notes are on the page, and no note covers another"
       expect (x - other_x).abs() >= 200.0 or (y - other_y).abs() >= 22.0
     }
   }
+}
+
+fn expect_whole_command(recipe: Recipe) {
+  svg = plan.draw(random_board(recipe.grid, 1), recipe.level).svg(recipe)
+  lines = command_lines(svg)
+  expect lines.join("") == wording.command(recipe)
+  expect lines[1..].all(line => line.starts_with("--"))
+  expect_clear_lines(svg)
+}
+
+test "any command stays whole and on the page" (recipe: Recipe) { expect_whole_command(recipe) }
+
+test "the longest command stays whole and on the page" {
+  grid = Grid { rows: 10, columns: each(3..=10) }
+  expect_whole_command(Recipe {
+    grid,
+    level: :beginner,
+    seed: u64.max_value(),
+    changes: Int.max_value(),
+  })
 }
 
 // From 0 for black to 255 for white.

@@ -1,7 +1,8 @@
 // A maze in words, for the terminal and for the captions of the pictures.
-import ./board { Grid, Square }
+import ./board { Board, Grid, Square }
 import ./maze { Maze }
 import ./search { Recipe }
+import ./wander
 
 pub fn column_name(column: Size) -> Str { "ABCDEFGHIJ"[column..=column] }
 
@@ -15,6 +16,16 @@ pub fn command(recipe: Recipe) -> Text {
   level = if recipe.level is :beginner { " --beginner" } else { "" }
   size = "--rows {recipe.grid.rows} --columns {recipe.grid.columns}"
   "rabbit-jumps {size}{level} --seed {recipe.seed} --changes {recipe.changes}"
+}
+
+pub fn difficulty(board: Board) -> Text {
+  amount = match wander.of(board) {
+    :about(jumps) => "about {jumps}"
+    :over_most_shown => "over {wander.most_shown}"
+  }
+
+  largest = board.numbers.max() else panic("a board has numbers")
+  "Difficulty: numbers up to {largest}, {amount} jumps at random"
 }
 
 pub fn summary(made: Maze, recipe: Recipe) -> Text {
