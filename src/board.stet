@@ -9,7 +9,9 @@ pub type Side = Int where 3 <= it <= 10
 pub type Square = Size
 
 // How many squares a jump covers.
-pub type Length = Int where 1 <= it <= 9
+pub type Length = Int where 1 <= it <= max_length
+
+pub const max_length = 9
 
 pub data Grid { rows: Side, columns: Side }
 
@@ -89,14 +91,14 @@ pub fn Board.jumps(self) -> Graph {
   })
 }
 
-// A random number that allows at least one jump from this square.
-pub fn Grid.random_length(self, square: Square, edit rng: random.Rng) -> Length {
-  rng.between(1, @longest_jump(square))
+// A random number, up to `largest`, that allows at least one jump from this square.
+pub fn Grid.random_length(self, square: Square, largest: Length, edit rng: random.Rng) -> Length {
+  rng.between(1, min(@longest_jump(square), largest))
 }
 
-pub fn Board.random(grid: Grid, edit rng: random.Rng) -> Board {
+pub fn Board.random(grid: Grid, largest: Length, edit rng: random.Rng) -> Board {
   Board {
     grid,
-    numbers: List.filled_by(grid.goal(), square => grid.random_length(square, edit rng)),
+    numbers: List.filled_by(grid.goal(), square => grid.random_length(square, largest, edit rng)),
   }
 }

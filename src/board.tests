@@ -12,7 +12,7 @@ test "a jump is straight, exact and on the grid" {
 
 test "the graph has just the jumps that the rule allows" (grid: Grid, seed: u64) {
   var rng = random.new(seed)
-  board = Board.random(grid, edit rng)
+  board = Board.random(grid, max_length, edit rng)
   squares = List.filled_by(grid.size(), square => square)
   for from, landings in board.jumps().to_lists() {
     expect landings == squares.filter(to => board.is_jump(from, to))

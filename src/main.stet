@@ -2,6 +2,7 @@ import cli
 import io
 import ./board { Grid, Side }
 import ./key
+import ./limits { Limits, Longest, no_limits }
 import ./maze { Maze }
 import ./plan
 import ./saving
@@ -19,6 +20,7 @@ data Options {
   rows: Side = 6,              // how many squares down
   columns: Side = 6,           // how many squares across
   beginner: Bool,              // keep the goal reachable from every square
+  longest: Longest?,           // put no number above this on any square
   seed: u64?,                  // make the same maze again; without it, each run picks a seed
   changes: Changes = 200_000,  // how many changes of a number to try on each board
 }
@@ -32,6 +34,7 @@ fn Options.recipe(self) -> Recipe {
   Recipe {
     grid: Grid { rows: @rows, columns: @columns },
     level: if @beginner { :beginner } else { :standard },
+    limits: Limits { longest: @longest },
     seed: @seed else u64(Random.below(picked_seed_count)),
     changes: @changes,
   }
@@ -46,6 +49,14 @@ fn save_pictures(path: Path, made: Maze, recipe: Recipe) {
   )
 }
 
+fn nothing_found(limits: Limits) -> LogLine {
+  if limits == no_limits {
+    "rabbit-jumps: no maze was found. Try more --changes, or a larger grid."
+  } else {
+    "rabbit-jumps: no maze was found within these limits. Loosen them, or try more --changes."
+  }
+}
+
 fn main() -> u8 {
   options = cli.read<Options>("rabbit-jumps") catch e { return cli.report(e) }
 
@@ -55,10 +66,7 @@ fn main() -> u8 {
   }
 
   recipe = options.recipe()
-  made = search.make_maze(recipe) else return io.report(
-    1,
-    "rabbit-jumps: no maze was found. Try more --changes, or a larger grid.",
-  )
+  made = search.make_maze(recipe) else return io.report(1, nothing_found(recipe.limits))
 
   if options.out is some(folder) {
     save_pictures(folder.path(), made, recipe) catch e { return io.report(3, "rabbit-jumps: {e}") }

@@ -4,7 +4,7 @@ import server/scenarios {
   CommandResult, check_concurrent, main_host, read_file, read_file_bytes, run_command, write_file,
 }
 import ./model { Model }
-import ./reading { drawn_arcs, drawn_model, tiles }
+import ./reading { command_lines, drawn_arcs, drawn_model, tiles }
 
 fn with_tool(scene: fn()) { scenarios.run(main, autostart: false, scene) }
 
@@ -73,7 +73,7 @@ test "a command that was printed earlier still makes its maze" with scenarios {
 }
 
 test "the grid is 6 by 6, and gets 200000 changes, unless the options say otherwise" {
-  recipe = Options { out: none, beginner: false, seed: 9 }.recipe()
+  recipe = Options { out: none, beginner: false, longest: none, seed: 9 }.recipe()
   expect wording.command(recipe) == "rabbit-jumps --rows 6 --columns 6 --seed 9 --changes 200000"
 }
 
@@ -170,6 +170,50 @@ test "the plan tells a child to start again, unless it is for beginners" with sc
       == 0
     advice = ">Going round in circles? Go back to the rabbit and start again.<"
     expect picture("plan").contains(advice) == (level == "")
+  })
+}
+
+const small_search = "--rows 4 --columns 5 --seed 7 --changes 2000"
+
+test "with any limit, the printout and the key say how hard the maze is" with scenarios {
+  with_tool(() => {
+    limits = each("--longest 3", "--longest 9")
+    run = run_command("{small_search} {limits} --out yard")
+    [.., dead_ends, difficulty, made_by] = run.stdout.lines() else panic("nothing was printed")
+    expect dead_ends.starts_with("Dead ends: ")
+    expect read_printed_grid(run.stdout, 4).difficulty_lines().has(difficulty)
+    expect picture("key").contains(">{difficulty}</text>")
+    expect pictures().map(svg => svg.contains("Difficulty")) == [false, true, false]
+
+    arguments = "--rows 4 --columns 5 {limits} --seed 7 --changes 2000"
+    expect made_by == "Made by: rabbit-jumps {arguments}"
+    for svg in pictures() {
+      expect command_lines(svg).join("") == "rabbit-jumps {arguments}"
+    }
+
+    expect run_command(arguments) == run
+  })
+}
+
+test "a limit that is malformed or out of bounds is refused by name" with scenarios {
+  with_tool(() => {
+    limit = each("--longest 1", "--longest 10", "--longest 2-3", "--longest")
+    run = run_command("--out yard {limit}")
+    expect run.exit_code == 2 and run.stdout == "" and run.stderr.contains(limit.cut(' ').0)
+    expect not main_host().run_function(() => io.exists("yard"))
+  })
+}
+
+test "a search that finds nothing within its limits says so, and leaves old pictures alone"
+    with scenarios {
+  with_tool(() => {
+    expect run_command("{small_search} --out yard").exit_code == 0
+    before = yard_contents()
+    hopeless = "--longest 2 --changes 1"
+    stderr =
+      "rabbit-jumps: no maze was found within these limits. Loosen them, or try more --changes.\n"
+    expect run_command("{hopeless} --seed 1 --out yard") == CommandResult { exit_code: 1, stderr }
+    expect yard_contents() == before
   })
 }
 

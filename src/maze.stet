@@ -1,5 +1,6 @@
 // A board that keeps the spec's promises, with its answers.
 import ./board { Board, Square, start }
+import ./limits { Limits, no_limits }
 import ./survey { Survey }
 import ./traps { Traps }
 import ./walks { always_has_a_jump, beats_all_others, can_reach, is_walk }
@@ -10,6 +11,7 @@ pub type Level = standard | beginner
 pub type Maze {
   pub readonly board: Board,
   pub readonly level: Level,
+  pub readonly limits: Limits,
   pub readonly route: List<Square>,
   pub readonly is_dead_end: List<Bool>,
   pub readonly traps: Traps,
@@ -39,6 +41,10 @@ pub type Maze {
   claim @traps.forward.size > 0 and @traps.backward.size > 0
   claim are_false_trails(@board, :forward, @route, @traps.forward)
   claim are_false_trails(@board, :backward, @route.reversed(), @traps.backward)
+  // It keeps each limit that was given.
+  claim if @limits.longest is some(longest) {
+    every number in @board.numbers { number <= longest }
+  }
 
 pub type Flaw =
   | unreached_square
@@ -48,9 +54,12 @@ pub type Flaw =
   | square_with_no_jump
   | no_forward_trail
   | no_backward_trail
+  | number_too_large
 
-pub fn Maze.of(board: Board, level: Level) -> Maze {
-  claim if succeeds { result.board == board and result.level == level }
+pub fn Maze.of(board: Board, level: Level, limits: Limits = no_limits) -> Maze {
+  claim if succeeds {
+    result.board == board and result.level == level and result.limits == limits
+  }
 
   survey = Survey.of(board)
   from_start = survey.from_start.filter_map(distance => distance)
@@ -64,6 +73,7 @@ pub fn Maze.of(board: Board, level: Level) -> Maze {
   found = Traps.of(survey, route)
   if found.forward.is_empty() { fail Flaw.no_forward_trail }
   if found.backward.is_empty() { fail Flaw.no_backward_trail }
+  if board.numbers.any(number => number > limits.largest_number()) { fail Flaw.number_too_large }
 
   is_confirmed = walks.shows_all_reached(board, from_start)
     and walks.shows_only_shortest(board, from_start, route)
@@ -78,7 +88,7 @@ pub fn Maze.of(board: Board, level: Level) -> Maze {
     )
   if not is_confirmed { panic("the survey of a board was wrong") }
 
-  Maze { board, level, route, is_dead_end, traps: found }
+  Maze { board, level, limits, route, is_dead_end, traps: found }
 }
 
 pub fn Maze.jump_count(self) -> Int { @route.size - 1 }

@@ -21,11 +21,13 @@ fn sample_boards() -> List<Board> {
   boards
 }
 
+const sample_limits = [no_limits, Limits { longest: 2 }, Limits { longest: 3 }]
+
 fn has_square_with_no_jump(model: Model) -> Bool {
   List.filled_by(model.goal(), square => model.landings(square)).any(found => found.is_empty())
 }
 
-fn model_flaw(model: Model, level: Level) -> Flaw? {
+fn model_flaw(model: Model, level: Level, limits: Limits) -> Flaw? {
   if model.reached_from(0).size < model.numbers.size { return :unreached_square }
   [route] = model.shortest_routes() else return :tied_routes
   if level is :beginner and model.dead_ends().size > 0 { return :traps_a_beginner }
@@ -33,6 +35,10 @@ fn model_flaw(model: Model, level: Level) -> Flaw? {
   if has_square_with_no_jump(model) { return :square_with_no_jump }
   if model.false_trails(route, is_backward: false).is_empty() { return :no_forward_trail }
   if model.false_trails(route, is_backward: true).is_empty() { return :no_backward_trail }
+  if limits.longest is some(longest) and model.numbers.any(number => number > longest) {
+    return :number_too_large
+  }
+
   none
 }
 
@@ -40,9 +46,11 @@ test "a board is a maze just when the model says so" {
   var flaws = Set<Flaw>(), accepted = Set<Level>()
   for board in sample_boards() {
     for level in Level.all {
-      expected = model_flaw(model_of(board), level)
-      expect flaw_of(board, level) == expected
-      if expected is some(flaw) { _ = flaws.add(flaw) } else { _ = accepted.add(level) }
+      for limits in sample_limits {
+        expected = model_flaw(model_of(board), level, limits)
+        expect flaw_of(board, level, limits) == expected
+        if expected is some(flaw) { _ = flaws.add(flaw) } else { _ = accepted.add(level) }
+      }
     }
   }
 
@@ -59,8 +67,8 @@ test "the search's rating finds a fault just when the check does" {
   }
 }
 
-fn flaw_of(board: Board, level: Level) -> Flaw? {
-  _ = Maze.of(board, level) catch flaw { return flaw }
+fn flaw_of(board: Board, level: Level, limits: Limits = no_limits) -> Flaw? {
+  _ = Maze.of(board, level, limits) catch flaw { return flaw }
   none
 }
 

@@ -1,6 +1,6 @@
 // Boards for the tests to share.
 import random
-import ./board { Board, Grid, Length }
+import ./board { Board, Grid, Length, max_length }
 import ./maze { Level, Maze }
 import ./model { Model }
 import ./search { Recipe }
@@ -15,7 +15,7 @@ pub fn board_of(picture: Str) -> Board {
 
 pub fn random_board(grid: Grid, seed: u64) -> Board {
   var rng = random.new(seed)
-  Board.random(grid, edit rng)
+  Board.random(grid, max_length, edit rng)
 }
 
 pub fn model_of(board: Board) -> Model {

@@ -3,13 +3,20 @@
 import parallel
 import random
 import ./board { Board, Grid }
+import ./limits { Limits, no_limits }
 import ./maze { Level, Maze }
 import ./rating { rate }
 
 pub type Changes = Int where it >= 1, "has to be at least 1"
 
 // The same recipe always makes the same maze.
-pub data Recipe { grid: Grid, level: Level, seed: u64, changes: Changes }
+pub data Recipe {
+  grid: Grid,
+  level: Level,
+  limits: Limits = no_limits,
+  seed: u64,
+  changes: Changes,
+}
 
 // This many boards are tuned side by side, however many cores there are, and the best one is kept.
 const board_count = 4
@@ -22,21 +29,25 @@ data Candidate { board: Board, merit: Int }
 
 // Returns none if every board that it tried had a fault.
 pub fn make_maze(recipe: Recipe) -> Maze? {
-  claim if result is some(made) { made.level == recipe.level }
+  claim if result is some(made) { made.level == recipe.level and made.limits == recipe.limits }
 
   candidates = parallel.filled_by(board_count, index => tune(recipe, index))
   best = try candidates.filter_map(found => found).max_by(found => found.merit)
-  Maze.of(best.board, recipe.level) catch _ { panic("a board with no faults broke a rule") }
+  Maze.of(best.board, recipe.level, recipe.limits) catch _ {
+    panic("a board with no faults broke a rule")
+  }
 }
 
 // Returns the best faultless board that it passed through.
 fn tune(recipe: Recipe, index: Int) -> Candidate? {
+  largest = recipe.limits.largest_number()
   var rng = random.stream(recipe.seed, index)
-  var board = Board.random(recipe.grid, edit rng)
+  var board = Board.random(recipe.grid, largest, edit rng)
   var score = rate(board, recipe.level).score(), best: Candidate? = none
   for change in 0..recipe.changes {
     square = rng.below(board.numbers.size)
-    previous = replace(edit board.numbers[square], recipe.grid.random_length(square, edit rng))
+    number = recipe.grid.random_length(square, largest, edit rng)
+    previous = replace(edit board.numbers[square], number)
     if board.numbers[square] == previous { continue }
 
     rated = rate(board, recipe.level)

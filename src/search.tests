@@ -12,6 +12,9 @@ fn expect_good_maze(recipe: Recipe) {
   expect model.false_trails(route, is_backward: false).size > 0
   expect model.false_trails(route, is_backward: true).size > 0
   for square in 0..model.goal() { expect model.landings(square).size > 0 }
+  if recipe.limits.longest is some(longest) {
+    expect model.numbers.all(number => number <= longest)
+  }
 }
 
 test "the model accepts the mazes, whatever their shape" {
@@ -23,6 +26,12 @@ test "the model accepts the mazes, whatever their shape" {
     Grid { rows: 8, columns: 8 },
   )
   expect_good_maze(Recipe { grid, level: each(Level.all), seed: each(1, 2), changes: 4000 })
+}
+
+test "the model accepts the mazes that are made within limits" {
+  grid = each(Grid { rows: 5, columns: 5 }, Grid { rows: 8, columns: 4 })
+  limits = each(Limits { longest: 2 }, Limits { longest: 3 }, Limits { longest: 9 })
+  expect_good_maze(Recipe { grid, level: each(Level.all), limits, seed: 1, changes: 4000 })
 }
 
 fn six_by_six(seed: u64, changes: Changes) -> Maze? {

@@ -1,5 +1,6 @@
 // A maze in words, for the terminal and for the captions of the pictures.
 import ./board { Board, Grid, Square }
+import ./limits { Limits, no_limits }
 import ./maze { Maze }
 import ./search { Recipe }
 import ./wander
@@ -15,7 +16,14 @@ pub fn square_name(grid: Grid, square: Square) -> Text {
 pub fn command(recipe: Recipe) -> Text {
   level = if recipe.level is :beginner { " --beginner" } else { "" }
   size = "--rows {recipe.grid.rows} --columns {recipe.grid.columns}"
-  "rabbit-jumps {size}{level} --seed {recipe.seed} --changes {recipe.changes}"
+  limits = limit_options(recipe.limits)
+  "rabbit-jumps {size}{level}{limits} --seed {recipe.seed} --changes {recipe.changes}"
+}
+
+fn limit_options(limits: Limits) -> Text {
+  var text = ""
+  if limits.longest is some(longest) { text += " --longest {longest}" }
+  text
 }
 
 pub fn difficulty(board: Board) -> Text {
@@ -36,12 +44,13 @@ pub fn summary(made: Maze, recipe: Recipe) -> Text {
     if is_dead_end { dead_ends.push(square_name(grid, square)) }
   }
 
+  difficulty_line = if made.limits == no_limits { "" } else { "{difficulty(made.board)}\n" }
   """
     {number_table(made)}
 
     Route ({made.jump_count()} jumps): {route.join(" ")}
     Dead ends: {if dead_ends.is_empty() { "none" } else { dead_ends.join(" ") }}
-    Made by: {command(recipe)}
+    {difficulty_line}Made by: {command(recipe)}
     """
 }
 
