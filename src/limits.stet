@@ -1,11 +1,38 @@
 // How hard the user allows a maze to be.
 import ./board { Length, max_length }
 
+pub type JumpCount = Int where 1 <= it <= 99
 pub type Longest = Int where 2 <= it <= 9
 
+// Both ends are included.
+pub data JumpRange { fewest: JumpCount, most: JumpCount } where fewest <= most
+
+pub JumpRange is Shown {
+  fn text(self) -> Text {
+    if @fewest == @most { "{@fewest}" } else { "{@fewest}-{@most}" }
+  }
+}
+
+pub JumpRange is FromText {
+  misfit = "has to be a number from 1 to 99, or a range from low to high, such as 5-7"
+
+  fn read(text: Str) -> JumpRange? {
+    (first, last) = text.cut('-')
+    fewest = try JumpCount.of(try first.to_int())
+    most = try JumpCount.of(try (last else first).to_int())
+    if fewest <= most { JumpRange { fewest, most } } else { none }
+  }
+}
+
 // A limit that wasn't given is none.
-pub data Limits { longest: Longest? = none }
+pub data Limits { jumps: JumpRange? = none, longest: Longest? = none }
 
 pub const no_limits = Limits {}
 
 pub fn Limits.largest_number(self) -> Length { @longest else max_length }
+
+// How many jumps too few or too many a route has.
+pub fn Limits.jumps_off(self, count: Size) -> Size {
+  range = @jumps else return 0
+  max(max(range.fewest - count, count - range.most), 0)
+}

@@ -2,7 +2,7 @@ import cli
 import io
 import ./board { Grid, Side }
 import ./key
-import ./limits { Limits, Longest, no_limits }
+import ./limits { JumpRange, Limits, Longest, no_limits }
 import ./maze { Maze }
 import ./plan
 import ./saving
@@ -20,12 +20,13 @@ data Options {
   rows: Side = 6,              // how many squares down
   columns: Side = 6,           // how many squares across
   beginner: Bool,              // keep the goal reachable from every square
+  jumps: JumpRange?,           // how many jumps the shortest route has, such as 6 or 5-7 (1 to 99)
   longest: Longest?,           // put no number above this on any square
   seed: u64?,                  // make the same maze again; without it, each run picks a seed
   changes: Changes = 200_000,  // how many changes of a number to try on each board
 }
 
-Options is cli.Cli { out as "-o --out FOLDER" }
+Options is cli.Cli { out as "-o --out FOLDER", jumps as "--jumps N[-M]" }
 
 // A seed that is picked for the user is short enough to copy from a printed sheet.
 const picked_seed_count = 1_000_000
@@ -34,7 +35,7 @@ fn Options.recipe(self) -> Recipe {
   Recipe {
     grid: Grid { rows: @rows, columns: @columns },
     level: if @beginner { :beginner } else { :standard },
-    limits: Limits { longest: @longest },
+    limits: Limits { jumps: @jumps, longest: @longest },
     seed: @seed else u64(Random.below(picked_seed_count)),
     changes: @changes,
   }

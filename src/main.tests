@@ -73,7 +73,7 @@ test "a command that was printed earlier still makes its maze" with scenarios {
 }
 
 test "the grid is 6 by 6, and gets 200000 changes, unless the options say otherwise" {
-  recipe = Options { out: none, beginner: false, longest: none, seed: 9 }.recipe()
+  recipe = Options { out: none, beginner: false, jumps: none, longest: none, seed: 9 }.recipe()
   expect wording.command(recipe) == "rabbit-jumps --rows 6 --columns 6 --seed 9 --changes 200000"
 }
 
@@ -177,7 +177,7 @@ const small_search = "--rows 4 --columns 5 --seed 7 --changes 2000"
 
 test "with any limit, the printout and the key say how hard the maze is" with scenarios {
   with_tool(() => {
-    limits = each("--longest 3", "--longest 9")
+    limits = each("--jumps 6", "--longest 3", "--jumps 5-7 --longest 9")
     run = run_command("{small_search} {limits} --out yard")
     [.., dead_ends, difficulty, made_by] = run.stdout.lines() else panic("nothing was printed")
     expect dead_ends.starts_with("Dead ends: ")
@@ -197,7 +197,18 @@ test "with any limit, the printout and the key say how hard the maze is" with sc
 
 test "a limit that is malformed or out of bounds is refused by name" with scenarios {
   with_tool(() => {
-    limit = each("--longest 1", "--longest 10", "--longest 2-3", "--longest")
+    limit = each(
+      "--jumps 0",
+      "--jumps 100",
+      "--jumps 8-5",
+      "--jumps 5-",
+      "--jumps -5",
+      "--jumps",
+      "--longest 1",
+      "--longest 10",
+      "--longest 2-3",
+      "--longest",
+    )
     run = run_command("--out yard {limit}")
     expect run.exit_code == 2 and run.stdout == "" and run.stderr.contains(limit.cut(' ').0)
     expect not main_host().run_function(() => io.exists("yard"))
@@ -209,7 +220,7 @@ test "a search that finds nothing within its limits says so, and leaves old pict
   with_tool(() => {
     expect run_command("{small_search} --out yard").exit_code == 0
     before = yard_contents()
-    hopeless = "--longest 2 --changes 1"
+    hopeless = each("--longest 2 --changes 1", "--jumps 99 --changes 500")
     stderr =
       "rabbit-jumps: no maze was found within these limits. Loosen them, or try more --changes.\n"
     expect run_command("{hopeless} --seed 1 --out yard") == CommandResult { exit_code: 1, stderr }

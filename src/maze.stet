@@ -42,6 +42,7 @@ pub type Maze {
   claim are_false_trails(@board, :forward, @route, @traps.forward)
   claim are_false_trails(@board, :backward, @route.reversed(), @traps.backward)
   // It keeps each limit that was given.
+  claim if @limits.jumps is some(range) { range.fewest <= @route.size - 1 <= range.most }
   claim if @limits.longest is some(longest) {
     every number in @board.numbers { number <= longest }
   }
@@ -54,6 +55,7 @@ pub type Flaw =
   | square_with_no_jump
   | no_forward_trail
   | no_backward_trail
+  | wrong_jump_count
   | number_too_large
 
 pub fn Maze.of(board: Board, level: Level, limits: Limits = no_limits) -> Maze {
@@ -73,6 +75,7 @@ pub fn Maze.of(board: Board, level: Level, limits: Limits = no_limits) -> Maze {
   found = Traps.of(survey, route)
   if found.forward.is_empty() { fail Flaw.no_forward_trail }
   if found.backward.is_empty() { fail Flaw.no_backward_trail }
+  if limits.jumps_off(route.size - 1) > 0 { fail Flaw.wrong_jump_count }
   if board.numbers.any(number => number > limits.largest_number()) { fail Flaw.number_too_large }
 
   is_confirmed = walks.shows_all_reached(board, from_start)

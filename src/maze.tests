@@ -1,4 +1,5 @@
 import ./board { Grid }
+import ./limits { JumpRange }
 import ./model { Model }
 import ./rating { rate }
 import ./samples { board_of, model_of, random_board }
@@ -21,7 +22,12 @@ fn sample_boards() -> List<Board> {
   boards
 }
 
-const sample_limits = [no_limits, Limits { longest: 2 }, Limits { longest: 3 }]
+const sample_limits = [
+  no_limits,
+  Limits { longest: 2 },
+  Limits { longest: 3 },
+  Limits { jumps: JumpRange { fewest: 4, most: 5 } },
+]
 
 fn has_square_with_no_jump(model: Model) -> Bool {
   List.filled_by(model.goal(), square => model.landings(square)).any(found => found.is_empty())
@@ -35,6 +41,10 @@ fn model_flaw(model: Model, level: Level, limits: Limits) -> Flaw? {
   if has_square_with_no_jump(model) { return :square_with_no_jump }
   if model.false_trails(route, is_backward: false).is_empty() { return :no_forward_trail }
   if model.false_trails(route, is_backward: true).is_empty() { return :no_backward_trail }
+  if limits.jumps is some(range) and not (range.fewest <= route.size - 1 <= range.most) {
+    return :wrong_jump_count
+  }
+
   if limits.longest is some(longest) and model.numbers.any(number => number > longest) {
     return :number_too_large
   }
@@ -58,16 +68,19 @@ test "a board is a maze just when the model says so" {
 }
 
 // If they disagreed, the search would either hand over a board that stops the program, or pass over
-// good ones. It never writes a number that allows no jump, so its rating doesn't look for one.
+// good ones. It never writes a number that allows no jump or is above --longest, so its rating
+// doesn't look for one.
 test "the search's rating finds a fault just when the check does" {
   for board in sample_boards().filter(one => not has_square_with_no_jump(model_of(one))) {
     for level in Level.all {
-      expect (rate(board, level).faults == 0) == (flaw_of(board, level) is none)
+      for limits in sample_limits.filter(one => one.longest is none) {
+        expect (rate(board, level, limits).faults == 0) == (flaw_of(board, level, limits) is none)
+      }
     }
   }
 }
 
-fn flaw_of(board: Board, level: Level, limits: Limits = no_limits) -> Flaw? {
+fn flaw_of(board: Board, level: Level, limits: Limits) -> Flaw? {
   _ = Maze.of(board, level, limits) catch flaw { return flaw }
   none
 }

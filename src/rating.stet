@@ -1,6 +1,7 @@
 // Says how good a puzzle a board is. All of the program's taste is here.
 import graph { Graph }
 import ./board { Board, Grid, Square }
+import ./limits { Limits, no_limits }
 import ./maze { Level }
 import ./survey { Survey }
 import ./traps { FalseTrail, Traps }
@@ -18,14 +19,15 @@ const shuttle_cost = 20
 
 pub fn Rating.score(self) -> Int { @merit - fault_cost * @faults }
 
-pub fn rate(board: Board, level: Level) -> Rating {
+pub fn rate(board: Board, level: Level, limits: Limits = no_limits) -> Rating {
   size = board.grid.size()
   survey = Survey.of(board)
   route = survey.route() else return Rating { faults: size + survey.unreached_count(), merit: 0 }
   traps = Traps.of(survey, route)
   dead_ends = survey.dead_end_count()
 
-  var faults = survey.unreached_count() + survey.tied_count(route)
+  var faults =
+    survey.unreached_count() + survey.tied_count(route) + limits.jumps_off(route.size - 1)
   if traps.forward.is_empty() { faults += 1 }
   if traps.backward.is_empty() { faults += 1 }
   match level {

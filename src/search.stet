@@ -43,14 +43,14 @@ fn tune(recipe: Recipe, index: Int) -> Candidate? {
   largest = recipe.limits.largest_number()
   var rng = random.stream(recipe.seed, index)
   var board = Board.random(recipe.grid, largest, edit rng)
-  var score = rate(board, recipe.level).score(), best: Candidate? = none
+  var score = rate(board, recipe.level, recipe.limits).score(), best: Candidate? = none
   for change in 0..recipe.changes {
     square = rng.below(board.numbers.size)
     number = recipe.grid.random_length(square, largest, edit rng)
     previous = replace(edit board.numbers[square], number)
     if board.numbers[square] == previous { continue }
 
-    rated = rate(board, recipe.level)
+    rated = rate(board, recipe.level, recipe.limits)
     is_beaten = best is some(leader) and leader.merit >= rated.merit
     if rated.faults == 0 and not is_beaten { best = Candidate { board, merit: rated.merit } }
 

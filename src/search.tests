@@ -1,4 +1,5 @@
 import ./board { Length }
+import ./limits { JumpRange }
 import ./samples { model_of }
 
 fn expect_good_maze(recipe: Recipe) {
@@ -12,6 +13,7 @@ fn expect_good_maze(recipe: Recipe) {
   expect model.false_trails(route, is_backward: false).size > 0
   expect model.false_trails(route, is_backward: true).size > 0
   for square in 0..model.goal() { expect model.landings(square).size > 0 }
+  if recipe.limits.jumps is some(range) { expect range.fewest <= route.size - 1 <= range.most }
   if recipe.limits.longest is some(longest) {
     expect model.numbers.all(number => number <= longest)
   }
@@ -30,7 +32,13 @@ test "the model accepts the mazes, whatever their shape" {
 
 test "the model accepts the mazes that are made within limits" {
   grid = each(Grid { rows: 5, columns: 5 }, Grid { rows: 8, columns: 4 })
-  limits = each(Limits { longest: 2 }, Limits { longest: 3 }, Limits { longest: 9 })
+  limits = each(
+    Limits { longest: 2 },
+    Limits { longest: 3 },
+    Limits { longest: 9 },
+    Limits { jumps: JumpRange { fewest: 4, most: 6 } },
+    Limits { jumps: JumpRange { fewest: 13, most: 13 } },
+  )
   expect_good_maze(Recipe { grid, level: each(Level.all), limits, seed: 1, changes: 4000 })
 }
 

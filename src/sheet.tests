@@ -1,5 +1,5 @@
 import ./key
-import ./limits { Limits }
+import ./limits { JumpRange, Limits }
 import ./plan
 import ./reading {
   command_lines, drawn_name, expect_clear_lines, labels, note_places, points_after, tiles,
@@ -65,7 +65,7 @@ test "the longest command stays whole and on the page" {
   expect_whole_command(Recipe {
     grid,
     level: :beginner,
-    limits: Limits { longest: 9 },
+    limits: Limits { jumps: JumpRange { fewest: 98, most: 99 }, longest: 9 },
     seed: u64.max_value(),
     changes: Int.max_value(),
   })

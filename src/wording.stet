@@ -22,6 +22,7 @@ pub fn command(recipe: Recipe) -> Text {
 
 fn limit_options(limits: Limits) -> Text {
   var text = ""
+  if limits.jumps is some(range) { text += " --jumps {range}" }
   if limits.longest is some(longest) { text += " --longest {longest}" }
   text
 }

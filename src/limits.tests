@@ -1,0 +1,12 @@
+expect JumpRange.read("6") == JumpRange { fewest: 6, most: 6 }
+expect JumpRange.read("1-99") == JumpRange { fewest: 1, most: 99 }
+expect JumpRange.read(each("", "-", "5-", "-5", "5--7", "5-7-9", "5 - 7", "5.5", "six")) is none
+expect JumpRange.read(each("0", "100", "0-5", "5-100", "8-5", "99999999999999999999")) is none
+
+test "a range of one number is written as that number" {
+  expect "{JumpRange { fewest: 5, most: 5 }} {JumpRange { fewest: 5, most: 7 }}" == "5 5-7"
+}
+
+test "a range is read back from its text" (range: JumpRange) {
+  expect JumpRange.read("{range}") == range
+}
