@@ -1,5 +1,5 @@
 // How hard the user allows a maze to be.
-import ./board { Length, max_length }
+import ./board { Grid, Length, max_length }
 
 pub type JumpCount = Int where 1 <= it <= 99
 pub type Longest = Int where 2 <= it <= 9
@@ -35,4 +35,9 @@ pub fn Limits.largest_number(self) -> Length { @longest else max_length }
 pub fn Limits.jumps_off(self, count: Size) -> Size {
   range = @jumps else return 0
   max(max(range.fewest - count, count - range.most), 0)
+}
+
+// The jumps that it takes to get down and across, if each is as long as it may be.
+pub fn Limits.jumps_needed(self, grid: Grid) -> Size {
+  (grid.rows - 1).ceil_div(@largest_number()) + (grid.columns - 1).ceil_div(@largest_number())
 }

@@ -10,3 +10,19 @@ test "a range of one number is written as that number" {
 test "a range is read back from its text" (range: JumpRange) {
   expect JumpRange.read("{range}") == range
 }
+
+test "the jumps that are needed are those of a rabbit who may choose each length" {
+  (grid, longest) = (Grid { rows: each(3..=10), columns: each(3..=10) }, each(2..=9))
+  var row = 1, column = 1, jumps = 0
+  while (row, column) != (grid.rows, grid.columns) {
+    if row < grid.rows {
+      row = min(row + longest, grid.rows)
+    } else {
+      column = min(column + longest, grid.columns)
+    }
+
+    jumps += 1
+  }
+
+  expect Limits { longest }.jumps_needed(grid) == jumps
+}

@@ -67,6 +67,11 @@ fn main() -> u8 {
   }
 
   recipe = options.recipe()
+  needed = recipe.limits.jumps_needed(recipe.grid)
+  if options.jumps is some(range) and range.most < needed {
+    return io.report(2, "rabbit-jumps: --jumps is too low: this grid needs at least {needed}")
+  }
+
   made = search.make_maze(recipe) else return io.report(1, nothing_found(recipe.limits))
 
   if options.out is some(folder) {

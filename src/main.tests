@@ -215,6 +215,29 @@ test "a limit that is malformed or out of bounds is refused by name" with scenar
   })
 }
 
+test "--jumps that can't get down and across is refused at once" with scenarios {
+  with_tool(() => {
+    (limits, needed) = each(
+      ("--jumps 3-5 --longest 2", 6),
+      ("--jumps 1", 2),
+      ("--jumps 1 --rows 3 --columns 3 --longest 9", 2),
+      ("--jumps 3 --rows 10 --columns 4 --longest 3 --beginner", 4),
+      ("--jumps 1-9 --rows 10 --columns 10 --longest 2", 10),
+    )
+    stderr = "rabbit-jumps: --jumps is too low: this grid needs at least {needed}\n"
+    expect run_command("{limits} --changes 1000000000 --out yard")
+      == CommandResult { exit_code: 2, stderr }
+    expect not main_host().run_function(() => io.exists("yard"))
+  })
+}
+
+test "a range that just reaches the jumps that are needed is searched" with scenarios {
+  with_tool(() => {
+    run = run_command("--rows 5 --columns 5 --jumps 1-4 --longest 2 --seed 1 --changes 4000")
+    expect run.stdout.contains("Route (4 jumps)")
+  })
+}
+
 test "a search that finds nothing within its limits says so, and leaves old pictures alone"
     with scenarios {
   with_tool(() => {
