@@ -1,8 +1,10 @@
 // How hard the user allows a maze to be.
 import ./board { Grid, Length, max_length }
+import ./wander { Wander }
 
 pub type JumpCount = Int where 1 <= it <= 99
 pub type Longest = Int where 2 <= it <= 9
+pub type MostWander = Int where 1 <= it <= 1_000_000
 
 // Both ends are included.
 pub data JumpRange { fewest: JumpCount, most: JumpCount } where fewest <= most
@@ -25,7 +27,7 @@ pub JumpRange is FromText {
 }
 
 // A limit that wasn't given is none.
-pub data Limits { jumps: JumpRange? = none, longest: Longest? = none }
+pub data Limits { jumps: JumpRange? = none, longest: Longest? = none, wander: MostWander? = none }
 
 pub const no_limits = Limits {}
 
@@ -35,6 +37,11 @@ pub fn Limits.largest_number(self) -> Length { @longest else max_length }
 pub fn Limits.jumps_off(self, count: Size) -> Size {
   range = @jumps else return 0
   max(max(range.fewest - count, count - range.most), 0)
+}
+
+pub fn Limits.allows_wander(self, figure: Wander) -> Bool {
+  most = @wander else return true
+  figure is :about(jumps) and jumps <= most
 }
 
 // The jumps that it takes to get down and across, if each is as long as it may be.

@@ -2,7 +2,7 @@ import cli
 import io
 import ./board { Grid, Side }
 import ./key
-import ./limits { JumpRange, Limits, Longest, no_limits }
+import ./limits { JumpRange, Limits, Longest, MostWander, no_limits }
 import ./maze { Maze }
 import ./plan
 import ./saving
@@ -22,6 +22,7 @@ data Options {
   beginner: Bool,              // keep the goal reachable from every square
   jumps: JumpRange?,           // how many jumps the shortest route has, such as 6 or 5-7 (1 to 99)
   longest: Longest?,           // put no number above this on any square
+  wander: MostWander?,         // the most jumps, on average, that hopping at random may take
   seed: u64?,                  // make the same maze again; without it, each run picks a seed
   changes: Changes = 200_000,  // how many changes of a number to try on each board
 }
@@ -35,7 +36,7 @@ fn Options.recipe(self) -> Recipe {
   Recipe {
     grid: Grid { rows: @rows, columns: @columns },
     level: if @beginner { :beginner } else { :standard },
-    limits: Limits { jumps: @jumps, longest: @longest },
+    limits: Limits { jumps: @jumps, longest: @longest, wander: @wander },
     seed: @seed else u64(Random.below(picked_seed_count)),
     changes: @changes,
   }

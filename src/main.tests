@@ -73,7 +73,15 @@ test "a command that was printed earlier still makes its maze" with scenarios {
 }
 
 test "the grid is 6 by 6, and gets 200000 changes, unless the options say otherwise" {
-  recipe = Options { out: none, beginner: false, jumps: none, longest: none, seed: 9 }.recipe()
+  recipe = Options {
+    out: none,
+    beginner: false,
+    jumps: none,
+    longest: none,
+    wander: none,
+    seed: 9,
+  }.recipe()
+
   expect wording.command(recipe) == "rabbit-jumps --rows 6 --columns 6 --seed 9 --changes 200000"
 }
 
@@ -177,7 +185,8 @@ const small_search = "--rows 4 --columns 5 --seed 7 --changes 2000"
 
 test "with any limit, the printout and the key say how hard the maze is" with scenarios {
   with_tool(() => {
-    limits = each("--jumps 6", "--longest 3", "--jumps 5-7 --longest 9")
+    limits =
+      each("--jumps 6", "--longest 3", "--wander 1000000", "--jumps 5-7 --longest 9 --wander 300")
     run = run_command("{small_search} {limits} --out yard")
     [.., dead_ends, difficulty, made_by] = run.stdout.lines() else panic("nothing was printed")
     expect dead_ends.starts_with("Dead ends: ")
@@ -195,6 +204,27 @@ test "with any limit, the printout and the key say how hard the maze is" with sc
   })
 }
 
+test "the command lists the limits in one order, and a range of one number as that number"
+    with scenarios {
+  with_tool(() => {
+    stdout = """
+          A  B  C  D
+       1  1  2  1  1
+       2  1  1  2  2
+       3  1  1  1  *
+
+      Route (4 jumps): A1 B1 B3 C3 D3
+      Dead ends: none
+      Difficulty: numbers up to 2, about 58 jumps at random
+      Made by: rabbit-jumps --rows 3 --columns 4 --beginner --jumps 4 --longest 2 --wander 58 --seed 1 --changes 200000
+
+      """
+    expect run_command(
+      "--seed 1 --wander 58 --longest 2 --jumps 4-4 --beginner --rows 3 --columns 4"
+    ) == CommandResult { stdout }
+  })
+}
+
 test "a limit that is malformed or out of bounds is refused by name" with scenarios {
   with_tool(() => {
     limit = each(
@@ -208,6 +238,9 @@ test "a limit that is malformed or out of bounds is refused by name" with scenar
       "--longest 10",
       "--longest 2-3",
       "--longest",
+      "--wander 0",
+      "--wander 1000001",
+      "--wander 99.5",
     )
     run = run_command("--out yard {limit}")
     expect run.exit_code == 2 and run.stdout == "" and run.stderr.contains(limit.cut(' ').0)
@@ -243,7 +276,8 @@ test "a search that finds nothing within its limits says so, and leaves old pict
   with_tool(() => {
     expect run_command("{small_search} --out yard").exit_code == 0
     before = yard_contents()
-    hopeless = each("--longest 2 --changes 1", "--jumps 99 --changes 500")
+    hopeless =
+      each("--longest 2 --changes 1", "--jumps 99 --changes 500", "--wander 1 --changes 500")
     stderr =
       "rabbit-jumps: no maze was found within these limits. Loosen them, or try more --changes.\n"
     expect run_command("{hopeless} --seed 1 --out yard") == CommandResult { exit_code: 1, stderr }

@@ -4,6 +4,7 @@ import ./limits { Limits, no_limits }
 import ./survey { Survey }
 import ./traps { Traps }
 import ./walks { always_has_a_jump, beats_all_others, can_reach, is_walk }
+import ./wander
 import ./wrong_turns { are_false_trails }
 
 pub type Level = standard | beginner
@@ -46,6 +47,7 @@ pub type Maze {
   claim if @limits.longest is some(longest) {
     every number in @board.numbers { number <= longest }
   }
+  claim if @limits.wander is some(most) { wander.of(@board) is :about(jumps) and jumps <= most }
 
 pub type Flaw =
   | unreached_square
@@ -57,6 +59,7 @@ pub type Flaw =
   | no_backward_trail
   | wrong_jump_count
   | number_too_large
+  | wander_too_high
 
 pub fn Maze.of(board: Board, level: Level, limits: Limits = no_limits) -> Maze {
   claim if succeeds {
@@ -77,6 +80,7 @@ pub fn Maze.of(board: Board, level: Level, limits: Limits = no_limits) -> Maze {
   if found.backward.is_empty() { fail Flaw.no_backward_trail }
   if limits.jumps_off(route.size - 1) > 0 { fail Flaw.wrong_jump_count }
   if board.numbers.any(number => number > limits.largest_number()) { fail Flaw.number_too_large }
+  if not limits.allows_wander(wander.of(board)) { fail Flaw.wander_too_high }
 
   is_confirmed = walks.shows_all_reached(board, from_start)
     and walks.shows_only_shortest(board, from_start, route)

@@ -27,6 +27,7 @@ const sample_limits = [
   Limits { longest: 2 },
   Limits { longest: 3 },
   Limits { jumps: JumpRange { fewest: 4, most: 5 } },
+  Limits { wander: 40 },
 ]
 
 fn has_square_with_no_jump(model: Model) -> Bool {
@@ -48,6 +49,8 @@ fn model_flaw(model: Model, level: Level, limits: Limits) -> Flaw? {
   if limits.longest is some(longest) and model.numbers.any(number => number > longest) {
     return :number_too_large
   }
+
+  if limits.wander is some(most) and not model.wanders_at_most(most) { return :wander_too_high }
 
   none
 }
@@ -87,3 +90,18 @@ fn flaw_of(board: Board, level: Level, limits: Limits) -> Flaw? {
 
 expect Maze.of(board_of("111 111 11*"), :standard) fails :tied_routes
 expect Maze.of(board_of("111 112 12*"), :standard) fails :unreached_square
+
+test "the limit applies to the rounded wander" {
+  // Its average is 391.3.
+  board = board_of("11111 22212 2122*")
+  expect flaw_of(board, :standard, Limits { wander: 391 }) is none
+  expect flaw_of(board, :standard, Limits { wander: 390 }) == :wander_too_high
+}
+
+test "a wander of over a million is above every limit" {
+  board = board_of(
+    "5255774867 6153567241 7821475213 1763131585 8572425182 "
+      + "6875455576 7611415673 1764265235 1762245816 444932451*"
+  )
+  expect flaw_of(board, :standard, Limits { wander: 1_000_000 }) == :wander_too_high
+}

@@ -124,6 +124,10 @@ pub fn Model.rounded_wanders(self) -> List<Integer> {
   }
 }
 
+pub fn Model.wanders_at_most(self, most: Int) -> Bool {
+  @rounded_wanders().any(wander => wander.compare(Integer.from_int(most)) <= 0)
+}
+
 // Each Difficulty line that would be true.
 pub fn Model.difficulty_lines(self) -> List<Text> {
   largest = @numbers.max() else panic("a board has numbers")

@@ -5,6 +5,7 @@ import ./limits { Limits, no_limits }
 import ./maze { Level }
 import ./survey { Survey }
 import ./traps { FalseTrail, Traps }
+import ./wander
 
 // A board with any faults is never handed out. Counting them lets the search mend one at a time.
 pub data Rating { faults: Int, merit: Int }
@@ -16,6 +17,7 @@ const dead_end_points = 25
 const forced_move_cost = 10
 const repeat_cost = 10
 const shuttle_cost = 20
+const faults_per_doubling = 4.0
 
 pub fn Rating.score(self) -> Int { @merit - fault_cost * @faults }
 
@@ -28,6 +30,7 @@ pub fn rate(board: Board, level: Level, limits: Limits = no_limits) -> Rating {
 
   var faults =
     survey.unreached_count() + survey.tied_count(route) + limits.jumps_off(route.size - 1)
+  faults += wander_faults(survey, limits)
   if traps.forward.is_empty() { faults += 1 }
   if traps.backward.is_empty() { faults += 1 }
   match level {
@@ -44,6 +47,15 @@ pub fn rate(board: Board, level: Level, limits: Limits = no_limits) -> Rating {
     - shuttle_cost * shuttle_count(board.grid, route)
 
   Rating { faults, merit }
+}
+
+// The further the wander is above its limit, the more faults it counts as.
+fn wander_faults(survey: Survey, limits: Limits) -> Int {
+  most = limits.wander else return 0
+  average = wander.average(survey)
+  if limits.allows_wander(wander.rounded(average)) { return 0 }
+  (faults_per_doubling * (average / F64(most)).log2()).ceil().to_int()
+    else panic("a wander is finite")
 }
 
 // A route that takes up most of the grid leaves no room for traps, so its last jumps earn less.

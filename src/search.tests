@@ -14,6 +14,7 @@ fn expect_good_maze(recipe: Recipe) {
   expect model.false_trails(route, is_backward: true).size > 0
   for square in 0..model.goal() { expect model.landings(square).size > 0 }
   if recipe.limits.jumps is some(range) { expect range.fewest <= route.size - 1 <= range.most }
+  if recipe.limits.wander is some(most) { expect model.wanders_at_most(most) }
   if recipe.limits.longest is some(longest) {
     expect model.numbers.all(number => number <= longest)
   }
@@ -38,6 +39,8 @@ test "the model accepts the mazes that are made within limits" {
     Limits { longest: 9 },
     Limits { jumps: JumpRange { fewest: 4, most: 6 } },
     Limits { jumps: JumpRange { fewest: 13, most: 13 } },
+    Limits { wander: 60 },
+    Limits { jumps: JumpRange { fewest: 5, most: 7 }, longest: 3, wander: 200 },
   )
   expect_good_maze(Recipe { grid, level: each(Level.all), limits, seed: 1, changes: 4000 })
 }

@@ -65,7 +65,7 @@ test "the longest command stays whole and on the page" {
   expect_whole_command(Recipe {
     grid,
     level: :beginner,
-    limits: Limits { jumps: JumpRange { fewest: 98, most: 99 }, longest: 9 },
+    limits: Limits { jumps: JumpRange { fewest: 98, most: 99 }, longest: 9, wander: 1_000_000 },
     seed: u64.max_value(),
     changes: Int.max_value(),
   })

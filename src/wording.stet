@@ -24,6 +24,7 @@ fn limit_options(limits: Limits) -> Text {
   var text = ""
   if limits.jumps is some(range) { text += " --jumps {range}" }
   if limits.longest is some(longest) { text += " --longest {longest}" }
+  if limits.wander is some(most) { text += " --wander {most}" }
   text
 }
 
