@@ -2,7 +2,7 @@
 // that make the puzzle worse.
 import parallel
 import random
-import ./board { Board, Grid }
+import ./board { Board, Grid, Square, start }
 import ./limits { Limits, no_limits }
 import ./maze { Level, Maze }
 import ./rating { rate }
@@ -43,9 +43,13 @@ fn tune(recipe: Recipe, index: Int) -> Candidate? {
   largest = recipe.limits.largest_number()
   var rng = random.stream(recipe.seed, index)
   var board = Board.random(recipe.grid, largest, edit rng)
+  planted = if index % 2 == 1 { planted_dead_ends(recipe, edit rng) } else { [] }
+  for square in planted { board.numbers[square] = largest }
+
   var score = rate(board, recipe.level, recipe.limits).score(), best: Candidate? = none
   for change in 0..recipe.changes {
     square = rng.below(board.numbers.size)
+    if planted.has(square) { continue }
     number = recipe.grid.random_length(square, largest, edit rng)
     previous = replace(edit board.numbers[square], number)
     if board.numbers[square] == previous { continue }
@@ -63,6 +67,21 @@ fn tune(recipe: Recipe, index: Int) -> Candidate? {
   }
 
   best
+}
+
+// Where --longest keeps the jumps short, a loop of dead ends has to span the grid, and changing one
+// number at a time seldom hits on one. So half of the boards are built around a lattice of squares
+// that all have the largest number, and so jump only to each other.
+fn planted_dead_ends(recipe: Recipe, edit rng: random.Rng) -> List<Square> {
+  (grid, step) = (recipe.grid, recipe.limits.largest_number())
+  if recipe.level is :beginner or step >= grid.longest_jump(start) { return [] }
+
+  squares: List<Square> = List.filled_by(grid.size(), square => square)
+  lattices = squares
+    .group_by(square => (grid.row(square) % step, grid.column(square) % step))
+    .values()
+    .filter(lattice => lattice.size > 1 and not lattice.has(start) and not lattice.has(grid.goal()))
+  rng.choice(lattices) else panic("there are four lattices or more along the longer side")
 }
 
 fn temperature(progress: F64) -> F64 {

@@ -1,5 +1,6 @@
 import ./board { Length }
 import ./limits { JumpRange }
+import ./model { Model }
 import ./samples { model_of }
 
 fn expect_good_maze(recipe: Recipe) {
@@ -70,5 +71,30 @@ test "no 3 by 3 board suits a beginner" {
   for bits in 0..256 {
     numbers: List<Length> = List.filled_by(8, square => 1 + ((bits >> square) & 1))
     expect rate(Board { grid, numbers }, :beginner).faults > 0
+  }
+}
+
+test "a large grid with short jumps still gets its dead ends" {
+  (grid, limits) = (Grid { rows: 10, columns: 10 }, Limits { longest: 2 })
+  expect_good_maze(Recipe { grid, level: :standard, limits, seed: each(3, 4, 5), changes: 10_000 })
+}
+
+test "the planted squares are dead ends with a jump, at every size" {
+  seed: u64 = each(1, 2, 3)
+  var rng = random.new(seed)
+  for rows in 3..=10 {
+    for columns in 3..=10 {
+      for longest in 2..=9 {
+        grid = Grid { rows, columns }
+        recipe = Recipe { grid, level: :standard, limits: Limits { longest }, seed, changes: 1 }
+        planted = planted_dead_ends(recipe, edit rng).map(square => Int(square))
+        expect planted.is_empty() == (longest >= max(rows, columns) - 1)
+        model = Model { columns, numbers: List.filled(grid.size(), longest) }
+        for square in planted {
+          expect square != 0 and model.landings(square).size > 0
+          expect model.landings(square).all(landing => planted.has(landing))
+        }
+      }
+    }
   }
 }
