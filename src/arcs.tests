@@ -1,9 +1,9 @@
 import random
 import ./key
 import ./marks { covered_heads, covered_labels, covered_numbers, hidden_arcs }
-import ./maze { Level }
-import ./reading { between, points_after }
-import ./samples { quick_maze, random_board, shapes, svg_of }
+import ./maze { Level, Maze }
+import ./reading { between, expect_clear_lines, points_after }
+import ./samples { board_of, quick_maze, random_board, shapes, svg_of }
 import ./search { Recipe }
 import ./trap_map
 
@@ -78,6 +78,21 @@ fn expect_clear_writing(svg: Str) {
 
 test "every label and every square's number shows" (grid: Grid, level: Level, seed: u64) {
   for svg in crowded_pictures(grid, level, seed) { expect_clear_writing(svg) }
+}
+
+test "the pictures stay clear with the long routes and short jumps that limits can ask for" {
+  sixty_jumps = """
+    3376865194 2815835651 7643525742 9631241718 3576531617
+    1746134382 6825265376 1751566776 8365747421 126819138*
+    """
+  made =
+    Maze.of(board_of(each(sixty_jumps, "222212 112111 222222 211221 222222 22222*")), :standard)
+  for drawn in [key.draw(made), trap_map.draw(made)] {
+    svg = svg_of(drawn, made.board.grid)
+    expect covered_heads(svg) == [] and hidden_arcs(svg) == []
+    expect_clear_writing(svg)
+    expect_clear_lines(svg)
+  }
 }
 
 // A page that shows these arcs on the largest grid.

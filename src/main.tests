@@ -72,6 +72,28 @@ test "a command that was printed earlier still makes its maze" with scenarios {
   })
 }
 
+test "so does a command with limits" with scenarios {
+  with_tool(() => {
+    stdout = """
+          A  B  C  D  E  F
+       1  1  1  1  3  1  2
+       2  2  3  3  3  3  3
+       3  3  3  1  1  2  1
+       4  3  3  1  3  3  1
+       5  2  3  2  1  3  3
+       6  1  3  2  1  1  *
+
+      Route (8 jumps): A1 A2 C2 C5 C3 B3 B6 E6 F6
+      Dead ends: B2 E2 B5 E5
+      Difficulty: numbers up to 3, about 421 jumps at random
+      Made by: rabbit-jumps --rows 6 --columns 6 --jumps 8-10 --longest 3 --wander 500 --seed 1 --changes 2000
+
+      """
+    expect run_command("--jumps 8-10 --longest 3 --wander 500 --seed 1 --changes 2000")
+      == CommandResult { stdout }
+  })
+}
+
 test "the grid is 6 by 6, and gets 200000 changes, unless the options say otherwise" {
   recipe = Options {
     out: none,

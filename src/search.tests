@@ -59,6 +59,18 @@ test "tuning makes a long route, with a deep trap in the first half from each en
   }
 }
 
+test "within limits, tuning still makes a long route and deep traps" {
+  limits = Limits { jumps: JumpRange { fewest: 3, most: 10 }, longest: 4, wander: 5000 }
+  grid = Grid { rows: 6, columns: 6 }
+  made = make_maze(Recipe { grid, level: :standard, limits, seed: each(1, 2, 3), changes: 20_000 })
+    else panic("no maze was found")
+  expect made.jump_count() >= 9
+  for is_backward in [false, true] {
+    trails = model_of(made.board).false_trails(made.route.map(square => Int(square)), is_backward)
+    expect trails.any(((_, depth)) => depth >= 4)
+  }
+}
+
 test "a seed repeats its maze, and another seed makes another" {
   expect six_by_six(1, 2000)?.board == six_by_six(1, 2000)?.board
   expect six_by_six(1, 2000)?.board != six_by_six(2, 2000)?.board
