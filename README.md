@@ -11,19 +11,35 @@ It prints the grid, its route, its dead ends and the command that makes it again
 | File | What it shows |
 |-|-|
 | plan.svg | The grid to paint, and how many squares of each number it takes. Unless it's for beginners, it tells a child who is going round in circles to start again |
-| key.svg | The shortest route, as numbered arcs and in words |
+| key.svg | The shortest route, as numbered arcs and in words, and the Difficulty line |
 | map.svg | The squares that lead nowhere, and the most misleading trail in each direction, as numbered arcs and in words |
 
 | Option | Meaning |
 |-|-|
 | `--rows N`, `--columns N` | From 3 to 10, and 6 by default. 6 by 6 takes about a second, and 10 by 10 about six |
 | `--beginner` | The goal stays reachable from every square. It needs a grid larger than 3 by 3 |
+| `--jumps N`, `--jumps N-M` | The shortest route has that many jumps, or a number in that range, ends included. From 1 to 99 |
+| `--longest N` | No square's number is above this, on the route or off it. From 2 to 9 |
+| `--wander N` | The maze's wander is at most this. From 1 to 1000000 |
 | `--seed N` | Repeats a maze. Without it, each run picks a seed |
 | `--changes N` | How many changes to try on each of four boards: 200000 by default |
 
 It exits with 1 if it finds no maze, 2 for a wrong option, and 3 if a picture can't be saved.
 
 A save never leaves pictures of two mazes. If one of the three names is a link, a folder or a read-only file, or a new picture can't be written in full, every old picture stays as it was. So the disk needs room for both sets. **If a run fails or is killed later than that, pictures may be missing,** but those that remain are whole and show one maze. Run it again to get all three. That also removes any hidden working files that a killed run left.
+
+## Choosing how hard it is
+`--jumps`, `--longest` and `--wander` are limits. They work alone or together, and within them the search still prefers a long route and convincing traps. For small children, try:
+
+    tmp/rabbit-jumps --beginner --jumps 5-7 --longest 3 --wander 100 --out tmp/nursery
+
+A maze's **wander** is the average number of jumps that a child takes from the rabbit to the carrot, choosing with equal chance among the jumps that each square allows. A child who lands on a dead end walks back to the rabbit and goes on. That landing counts as a jump, and the walk back doesn't. The average is worked out, not sampled, and is rounded to a whole number.
+
+The key gives the maze's own largest number and wander, and so does the printout if you gave a limit. Above a million it says "over 1000000".
+
+    Difficulty: numbers up to 3, about 85 jumps at random
+
+You never get a near miss. If `--jumps` is too low to get down and across the grid, it exits with 2 at once and says how many are needed. If the search finds nothing, it exits with 1. The limits may be impossible, or so tight that it missed the few mazes that keep them, so loosen them or try more `--changes`.
 
 ## What's proved, and what's tested
 **Checked on every run.** The search isn't proved. Instead, every maze is checked before anything is printed or drawn, and it's proved that in a maze that passes the check (src/maze.stet):
@@ -32,20 +48,24 @@ A save never leaves pictures of two mazes. If one of the three names is a link, 
 - every square can be reached from the start, and every numbered square has a jump;
 - the dead ends are just the squares from which the goal can't be reached;
 - a beginner's maze has no dead end, and any other maze has at least one;
-- there is a false trail from the start's side, and one for someone who works backward. Each leaves the route for at least two squares and ends on one that the solver has seen. After its wrong turn, there is no way to get further along the route without going back over a part that was already passed.
+- there is a false trail from the start's side, and one for someone who works backward. Each leaves the route for at least two squares and ends on one that the solver has seen. After its wrong turn, there is no way to get further along the route without going back over a part that was already passed;
+- the route's jumps are within `--jumps`, no number is above `--longest`, and the wander that the program works out is at most `--wander`. That this figure is the true average is only tested.
 
 **Also proved:**
 - A jump, as those claims use the word, goes along one row or column, covers exactly its square's number, stays on the grid and never leaves the goal. Every such move counts as a jump (src/board.stet).
+- No route on a board that keeps `--longest` has fewer jumps than the grid is said to need (src/limits.stet). That the command refuses just the `--jumps` below that figure is only tested.
 - No file or folder is touched until a maze has been found (src/main.stet).
 - No old picture is removed until all three new ones have been written and synced, and no new one takes its name until all three old ones are gone (src/saving.stet). That is the order of one run's steps. What they leave on the disk is only tested.
 - Of the false trails that were found in one direction, the one that is picked for the map has the highest score for being misleading (src/trap_map.stet). The score itself, and that no trail is missed, are only tested.
 
 **Only tested.** The proofs say nothing of what is drawn, and would hold for a check that refused every board. They don't say that the route is long, or that a false trail is convincing. Tests cover the rest, mostly against a slow model of the game:
 - The check accepts just the boards that keep the rules, and the search's rating agrees with it.
-- The search finds a maze of the size that was asked for, with a long route and deep trails, and a seed repeats it. Every size and level that the options accept has a maze.
+- The search finds a maze of the size that was asked for, with a long route and deep trails, and a seed repeats it. With no limits, every size and level that the options accept has a maze.
+- The wander, which is worked out in floating point, agrees with the exact fraction to 14 digits. The Difficulty line gives the wander and the largest number of the maze that it's shown with.
+- The limits on the command line are the ones that the check is given, and the printed command repeats them. Within them the route is still long and the traps deep. slow/seeds.sh, which is run by hand, times three sets of limits on twenty seeds.
 - The printout and the pictures are faithful. The tests read them back: the numbers, labels, colors, arcs and badges, the plan's counts and advice, the key's instructions, and the map's trails and notes. The map's words and its arcs give the same two trails.
 - Each picture is saved under its own name, never through a link, and plan.svg shows no answer.
 - A link, a folder, a read-only picture or a disk with no room for the new pictures leaves the folder as it was. A kill, a power cut or a failing disk leaves whole pictures of one maze, and the next save leaves no working file. Two runs into one folder leave the pictures of one maze.
-- No line or badge covers an arrowhead, a label or the middle of a square's number. No arc lies wholly under another, and each number stands out from its square. The words below the plan and the map stay on the page and clear of each other, by an estimate of the font's widths.
+- No line or badge covers an arrowhead, a label or the middle of a square's number. No arc lies wholly under another, and each number stands out from its square. The words below each grid, even the longest command, stay on the page and clear of each other, by an estimate of the font's widths.
 
 The rest of legibility is left to the eye. Where many jumps share a row or a column, mostly on the map of a large or narrow grid, arcs can run together for a stretch, and a badge can sit on two arcs or touch another badge. The words below the grid give the same jumps.

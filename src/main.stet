@@ -15,6 +15,9 @@ claim before save_pictures(_, _, _) { search.make_maze returned some(_) }
 claim never uses files except [save_pictures]
 
 // Makes a maze where each square's number says how many squares to hop in a straight line.
+// --jumps, --longest and --wander limit how hard it is, alone or together. A maze's wander is the
+// average number of jumps for a child who hops at random, and starts again from any dead end.
+// For small children, try: rabbit-jumps --beginner --jumps 5-7 --longest 3 --wander 100
 data Options {
   out: cli.File?,              // also save plan.svg, key.svg and map.svg in this folder
   rows: Side = 6,              // how many squares down
@@ -22,7 +25,7 @@ data Options {
   beginner: Bool,              // keep the goal reachable from every square
   jumps: JumpRange?,           // how many jumps the shortest route has, such as 6 or 5-7 (1 to 99)
   longest: Longest?,           // put no number above this on any square
-  wander: MostWander?,         // the most jumps, on average, that hopping at random may take
+  wander: MostWander?,         // keep the maze's wander at or below this
   seed: u64?,                  // make the same maze again; without it, each run picks a seed
   changes: Changes = 200_000,  // how many changes of a number to try on each board
 }
