@@ -1,7 +1,8 @@
 # Notes
 
 ## Open questions
-None.
+1. Should `--repaint` ever hand out a grid that breaks a rule? Its ticket doesn't say, and most repaints do break one, such as by tying two routes or cutting a square off. For now the rules win, and such a repaint is refused.
+2. In particular, may a repaint take away the last dead end of a maze that isn't for beginners? For now it may not, since the plan's advice and the map expect one.
 
 ## Rules that must always hold
 1. Every jump in the key goes in a straight line, and is exactly as long as its square says.
@@ -15,6 +16,8 @@ None.
 9. The command on any sheet, old or new, makes the same maze again, with the same printout.
 10. A maze keeps every limit that was given, as well as every rule above. A near miss is never handed out.
 11. The Difficulty line is true of the maze that it's shown with.
+12. Each square that `--repaint` names has the number that was given, and every other square has the number that the same command gives it without `--repaint`.
+13. The printout and the three sheets all show the repainted grid.
 
 ## Other rules
 - Jumps go along a row or a column. They are never diagonal, and never leave the grid or wrap around it.
@@ -36,6 +39,10 @@ None.
 - A wander is rounded before it's compared with `--wander` or with a million. An exact half may go either way.
 - The printout has the Difficulty line only if a limit was given. The key always has it, and the plan and the map never do.
 - The command lists the limits that were given just before `--seed`, in the order `--jumps`, `--longest`, `--wander`. The range `5-5` is written `5`.
+- The command ends with each `--repaint` that was given, in reading order, even one that changes nothing.
+- A `--repaint` is written just as the plan would: `b4=3`, `B04=3` and `B4=03` are malformed.
+- A repainted maze keeps every rule and limit that any other maze does. Only the grid with all of its repaints is judged. If it breaks one, the command exits with 1, prints and saves nothing, and names one thing that's wrong, as in `rabbit-jumps: --repaint would spoil the maze: two routes would tie for the shortest`. A number above `--longest` is refused in that way too.
+- If the command finds no maze without `--repaint`, it fails in the same way with it.
 - On a sheet, a command that is too long for one line wraps between options, and stays on the page.
 - Up to about 4 by 4 there are few good boards, so different seeds often give the same maze. They need no more variety.
 - A beginner's map says that no square leads nowhere, and still shows the false trails.
