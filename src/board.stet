@@ -13,6 +13,8 @@ pub type Length = Int where 1 <= it <= max_length
 
 pub const max_length = 9
 
+pub const column_letters = "ABCDEFGHIJ"
+
 pub data Grid { rows: Side, columns: Side }
 
 pub const start: Square = 0

@@ -1,11 +1,11 @@
 // A maze in words, for the terminal and for the captions of the pictures.
-import ./board { Board, Grid, Square }
+import ./board { Board, Grid, Square, column_letters }
 import ./limits { Limits, no_limits }
 import ./maze { Maze }
 import ./search { Recipe }
 import ./wander
 
-pub fn column_name(column: Size) -> Str { "ABCDEFGHIJ"[column..=column] }
+pub fn column_name(column: Size) -> Str { column_letters[column..=column] }
 
 // Squares are named as in a spreadsheet, so the start is A1.
 pub fn square_name(grid: Grid, square: Square) -> Text {

@@ -1,0 +1,52 @@
+// Puts new numbers on some squares of a maze that was already made.
+import ./board { Grid, Length, Square, column_letters }
+
+// A row or a column of the largest grid, counted from 0.
+pub type Line = Int where 0 <= it < 10
+
+pub data Repaint { row: Line, column: Line, number: Length }
+
+pub fn Repaint.square_name(self) -> Text { "{column_letters[@column..=@column]}{@row + 1}" }
+
+pub Repaint is Shown {
+  fn text(self) -> Text { "{@square_name()}={@number}" }
+}
+
+pub Repaint is FromText {
+  misfit = "has to be a square as it's named on the plan and a number from 1 to 9, such as B4=3"
+
+  fn read(text: Str) -> Repaint? {
+    (name, some(digit)) = text.cut('=') else return none
+    column = try Line.of(try column_letters.find(try name.get(0)))
+    row = try Line.of(Int(try u8.of(try name[1..].to_int())) - 1)
+    repaint = Repaint { row, column, number: try Length.of(try digit.to_int()) }
+
+    // A sign or a leading zero would get this far.
+    if "{repaint}" == text { repaint } else { none }
+  }
+}
+
+fn Repaint.square(self, grid: Grid) -> Square { @row * grid.columns + @column }
+
+pub type Mistake = off_the_grid | on_the_goal | allows_no_jump | given_twice
+pub data Misfit { repaint: Repaint, mistake: Mistake }
+
+// Fails for what is wrong whichever maze is on the grid.
+pub fn check_fit(repaints: [Repaint], grid: Grid) {
+  for i, repaint in repaints {
+    if mistake_in(repaint, repaints[..i], grid) is some(mistake) {
+      fail Misfit { repaint, mistake }
+    }
+  }
+}
+
+fn mistake_in(repaint: Repaint, earlier: [Repaint], grid: Grid) -> Mistake? {
+  if repaint.row >= grid.rows or repaint.column >= grid.columns { return :off_the_grid }
+  if repaint.square(grid) == grid.goal() { return :on_the_goal }
+  if repaint.number > grid.longest_jump(repaint.square(grid)) { return :allows_no_jump }
+  if earlier.any(other => other.row == repaint.row and other.column == repaint.column) {
+    return :given_twice
+  }
+
+  none
+}
