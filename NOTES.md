@@ -1,7 +1,7 @@
 # Notes
 
 ## Open questions
-1. Should `--repaint` ever hand out a grid that breaks a rule? Its ticket doesn't say, and most repaints do break one, such as by tying two routes or cutting a square off. For now the rules win, and such a repaint is refused.
+1. Should `--repaint` ever hand out a grid that breaks a rule? Its ticket doesn't say, and about half of all repaints do break one, such as by tying two routes or cutting a square off. For now the rules win, and such a repaint is refused.
 2. In particular, may a repaint take away the last dead end of a maze that isn't for beginners? For now it may not, since the plan's advice and the map expect one.
 
 ## Rules that must always hold

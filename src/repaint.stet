@@ -1,5 +1,6 @@
 // Puts new numbers on some squares of a maze that was already made.
-import ./board { Grid, Length, Square, column_letters }
+import ./board { Board, Grid, Length, Square, column_letters }
+import ./maze { Maze }
 
 // A row or a column of the largest grid, counted from 0.
 pub type Line = Int where 0 <= it < 10
@@ -49,4 +50,16 @@ fn mistake_in(repaint: Repaint, earlier: [Repaint], grid: Grid) -> Mistake? {
   }
 
   none
+}
+
+// The repaints all change together, so only the finished board is checked. Fails with a maze.Flaw
+// if that breaks any rule or limit that the original keeps.
+pub fn apply(original: Maze, repaints: [Repaint]) -> Maze {
+  Maze.of(painted_over(original.board, repaints), original.level, original.limits)
+}
+
+fn painted_over(original: Board, repaints: [Repaint]) -> Board {
+  var board = original
+  for repaint in repaints { board.numbers[repaint.square(board.grid)] = repaint.number }
+  board
 }

@@ -1,4 +1,7 @@
+import ./limits { JumpRange, Limits }
+import ./maze { Level }
 import ./model { Model }
+import ./samples { board_of }
 
 expect Repaint.read("B4=3") == Repaint { row: 3, column: 1, number: 3 }
 expect Repaint.read("A1=1") == Repaint { row: 0, column: 0, number: 1 }
@@ -50,4 +53,56 @@ test "a square can't be given twice, even with the same number" {
   twice = each("B4=3 B4=3", "B4=3 B4=2", "B4=3 A1=1 B4=2")
   expect found_mistake(repaints_of(twice), grid) == :given_twice
   expect found_mistake(repaints_of("B4=3 B5=3 C4=3 D2=3"), grid) is none
+}
+
+// This is the maze of --seed 1.
+const yard = "512241 423145 531312 441242 233243 44412*"
+
+fn repainted(
+  picture: Str,
+  text: Str,
+  level: Level = :standard,
+  limits: Limits = Limits {},
+) -> Maze {
+  apply(Maze.of(board_of(picture), level, limits), repaints_of(text))
+}
+
+test "the named squares change, and the answers are worked out afresh" {
+  made = repainted(yard, "B4=3 F5=5")
+  expect made.board == board_of("512241 423145 531312 431242 233245 44412*")
+  expect (made.jump_count(), made.dead_end_count()) == (18, 2)
+}
+
+test "no repaint, or one that a square already has, leaves the maze as it was" {
+  expect repainted(yard, each("", "B4=4", "A1=5 E6=2")) == repainted(yard, "")
+  expect repainted(yard, "").board == board_of(yard)
+}
+
+test "a repaint that breaks a rule is refused" {
+  expect repainted(yard, each("B1=2", "E1=5")) fails :unreached_square
+  expect repainted(yard, "C2=1") fails :tied_routes
+  expect repainted(yard, "A4=1") fails :no_dead_end
+  expect repainted(yard, "A2=1") fails :no_forward_trail
+  expect repainted(yard, "A1=2") fails :no_backward_trail
+  expect repainted("1213 1213 111*", "A2=3", :beginner) fails :traps_a_beginner
+}
+
+test "a repaint that breaks a limit is refused" {
+  picture = "333323 112332 333333 133331 211223 22232*"
+  limits = Limits { jumps: JumpRange { fewest: 5, most: 7 }, longest: 3, wander: 100 }
+  expect repainted(picture, "D3=2", :beginner, limits).limits == limits
+  expect repainted(picture, "A3=5", :beginner, limits) fails :wrong_jump_count
+  expect repainted(picture, "B1=5", :beginner, limits) fails :number_too_large
+
+  // These have wanders of 100 and 102.
+  expect repainted(picture, "B1=2", :beginner, limits).board.numbers[1] == 2
+  expect repainted(picture, "C3=2", :beginner, limits) fails :wander_too_high
+}
+
+test "repaints are judged together, and not one at a time" {
+  for alone in ["A1=2", "B2=3"] { expect repainted(yard, alone) fails _ }
+  expect repainted(yard, each("A1=2 B2=3", "B2=3 A1=2")).jump_count() == 5
+
+  for alone in ["A1=1", "B4=1"] { _ = repainted(yard, alone) }
+  expect repainted(yard, "A1=1 B4=1") fails :tied_routes
 }
