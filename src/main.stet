@@ -1,10 +1,12 @@
 import cli
 import io
+import system
 import ./board { Grid, Side }
 import ./key
 import ./limits { JumpRange, Limits, Longest, MostWander, no_limits }
-import ./maze { Maze }
+import ./maze { Flaw, Maze }
 import ./plan
+import ./repaint { Repaint }
 import ./saving
 import ./search { Changes, Recipe }
 import ./trap_map
@@ -18,19 +20,25 @@ claim never uses files except [save_pictures]
 // --jumps, --longest and --wander limit how hard it is, alone or together. A maze's wander is the
 // average number of jumps for a child who hops at random, and starts again from any dead end.
 // For small children, try: rabbit-jumps --beginner --jumps 5-7 --longest 3 --wander 100
+// To give a painted maze a new answer, add --repaint to the command on its sheet, once for each
+// square. It makes the same maze and then changes those squares, as in --seed 1 --repaint B4=3.
+// That's refused if the maze would break a rule or a limit, such as by having two shortest routes.
 data Options {
-  out: cli.File?,              // also save plan.svg, key.svg and map.svg in this folder
-  rows: Side = 6,              // how many squares down
-  columns: Side = 6,           // how many squares across
-  beginner: Bool,              // keep the goal reachable from every square
-  jumps: JumpRange?,           // how many jumps the shortest route has, such as 6 or 5-7 (1 to 99)
-  longest: Longest?,           // put no number above this on any square
-  wander: MostWander?,         // keep the maze's wander at or below this
-  seed: u64?,                  // make the same maze again; without it, each run picks a seed
-  changes: Changes = 200_000,  // how many changes of a number to try on each board
+  out: cli.File?,               // also save plan.svg, key.svg and map.svg in this folder
+  rows: Side = 6,               // how many squares down
+  columns: Side = 6,            // how many squares across
+  beginner: Bool,               // keep the goal reachable from every square
+  jumps: JumpRange?,            // how many jumps the shortest route has, such as 6 or 5-7 (1 to 99)
+  longest: Longest?,            // put no number above this on any square
+  wander: MostWander?,          // keep the maze's wander at or below this
+  seed: u64?,                   // make the same maze again; without it, each run picks a seed
+  changes: Changes = 200_000,   // how many changes of a number to try on each board
+  repaint: List<Repaint> = [],  // then put this number on this square, as in B4=3; needs --seed
 }
 
-Options is cli.Cli { out as "-o --out FOLDER", jumps as "--jumps N[-M]" }
+Options is cli.Cli {
+  out as "-o --out FOLDER", jumps as "--jumps N[-M]", repaint as "--repaint SQUARE=N"
+}
 
 // A seed that is picked for the user is short enough to copy from a printed sheet.
 const picked_seed_count = 1_000_000
@@ -42,6 +50,7 @@ fn Options.recipe(self) -> Recipe {
     limits: Limits { jumps: @jumps, longest: @longest, wander: @wander },
     seed: @seed else u64(Random.below(picked_seed_count)),
     changes: @changes,
+    repaints: @repaint.sorted_by(one => (one.row, one.column)),
   }
 }
 
@@ -62,6 +71,19 @@ fn nothing_found(limits: Limits) -> LogLine {
   }
 }
 
+table harm_of(flaw: Flaw) -> LogLine {
+  :unreached_square    => "the carrot or another square couldn't be reached from the rabbit"
+  :tied_routes         => "two routes would tie for the shortest"
+  :traps_a_beginner    => "a beginner could get stuck"
+  :no_dead_end         => "it would have no dead end"
+  :square_with_no_jump => "a square would have no jump"
+  :no_forward_trail    => "it would have no false trail for the rabbit"
+  :no_backward_trail   => "it would have no false trail for someone who works backward"
+  :wrong_jump_count    => "its route wouldn't be within --jumps"
+  :number_too_large    => "a number would be above --longest"
+  :wander_too_high     => "its wander would be above --wander"
+}
+
 fn main() -> u8 {
   options = cli.read<Options>("rabbit-jumps") catch e { return cli.report(e) }
 
@@ -71,12 +93,26 @@ fn main() -> u8 {
   }
 
   recipe = options.recipe()
+  if not recipe.repaints.is_empty() and options.seed is none {
+    return io.report(2, "rabbit-jumps: --repaint needs the --seed of the maze that was painted")
+  }
+
+  repaint.check_fit(recipe.repaints, recipe.grid) catch misfit {
+    return io.report(
+      2,
+      "rabbit-jumps: --repaint {system.unquoted_line("{misfit.repaint}")}: {misfit.mistake.message}",
+    )
+  }
+
   needed = recipe.limits.jumps_needed(recipe.grid)
   if options.jumps is some(range) and range.most < needed {
     return io.report(2, "rabbit-jumps: --jumps is too low: this grid needs at least {needed}")
   }
 
-  made = search.make_maze(recipe) else return io.report(1, nothing_found(recipe.limits))
+  found = search.make_maze(recipe) else return io.report(1, nothing_found(recipe.limits))
+  made = repaint.apply(found, recipe.repaints) catch flaw {
+    return io.report(1, "rabbit-jumps: --repaint would spoil the maze: {harm_of(flaw)}")
+  }
 
   if options.out is some(folder) {
     save_pictures(folder.path(), made, recipe) catch e { return io.report(3, "rabbit-jumps: {e}") }

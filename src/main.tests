@@ -358,6 +358,90 @@ test "a key that is a link doesn't leave a new plan beside the old key" with sce
   })
 }
 
+test "the printout and the sheets describe the repainted grid" with scenarios {
+  with_tool(() => {
+    arguments = "--rows 4 --columns 5{each("", " --longest 4")} --seed 7 --changes 2000"
+    var model = read_printed_grid(run_command(arguments).stdout, 4)
+    model.numbers[10] = 1
+    model.numbers[2] = 2
+    [route] = model.shortest_routes() else panic("there should be one shortest route")
+
+    run = run_command("--repaint A3=1 {arguments} --repaint C1=2 --out yard")
+    expect read_printed_grid(run.stdout, 4) == model
+    lines = run.stdout.lines()
+    expect lines[6] == "Route ({route.size - 1} jumps): {names(model, route)}"
+    expect lines[7] == "Dead ends: {names(model, model.dead_ends())}"
+    expect model.difficulty_lines().has(lines[8]) == arguments.contains("--longest")
+    expect drawn_arcs(picture("key")).map(arc => arc.to) == route[1..]
+    expect model.difficulty_lines().any(line => picture("key").contains(">{line}</text>"))
+    expect picture("map").contains("from {model.dead_ends().size} of the 20 squares")
+
+    repeated = "{arguments} --repaint C1=2 --repaint A3=1"
+    expect lines.last() == "Made by: rabbit-jumps {repeated}"
+    for svg in pictures() {
+      expect drawn_model(svg) == model
+      expect command_lines(svg).join("") == "rabbit-jumps {repeated}"
+    }
+
+    expect run_command("{repeated} --out fresh") == run and pictures("fresh") == pictures()
+  })
+}
+
+test "repaints that change nothing only add to the command, in reading order" with scenarios {
+  with_tool(() => {
+    plain = run_command(small_search).stdout.trim_end()
+    stdout = "{plain} --repaint B1=3 --repaint E1=4 --repaint A2=4\n"
+    expect run_command("{small_search} --repaint A2=4 --repaint E1=4 --repaint B1=3")
+      == CommandResult { stdout }
+  })
+}
+
+test "a wrong --repaint is refused before any search" with scenarios {
+  with_tool(() => {
+    (arguments, reason) = each(
+      ("--seed 1 --repaint", "needs a value"),
+      ("--seed 1 --repaint b4=3", "such as B4=3"),
+      ("--seed 1 --repaint B4=0", "such as B4=3"),
+      ("--seed 1 --repaint K1=1", "such as B4=3"),
+      ("--seed 1 --repaint G1=1", "G1=1: that square is off the grid"),
+      ("--seed 1 --repaint B4=3 --repaint A7=1", "A7=1: that square is off the grid"),
+      ("--seed 1 --repaint F6=1", "F6=1: that's the carrot's square"),
+      ("--seed 1 --repaint C3=4", "C3=4: every jump of that length would leave the grid"),
+      (
+        "--seed 1 --repaint B4=3 --repaint A1=1 --repaint B4=3",
+        "B4=3: that square was given twice",
+      ),
+      ("--repaint B4=3", "needs the --seed"),
+    )
+    run = run_command("--changes 1000000000 --out yard {arguments}")
+    expect run.exit_code == 2 and run.stdout == ""
+    expect run.stderr.contains("--repaint") and run.stderr.contains(reason)
+    expect not main_host().run_function(() => io.exists("yard"))
+  })
+}
+
+test "a repaint that would spoil the maze says why, and leaves old pictures alone" with scenarios {
+  with_tool(() => {
+    expect run_command("{small_search} --out yard").exit_code == 0
+    before = yard_contents()
+    limited = "--jumps 8-10 --longest 3 --wander 500 --seed 1 --changes 2000"
+    (arguments, harm) = each(
+      (
+        "{small_search} --repaint A1=4",
+        "the carrot or another square couldn't be reached from the rabbit",
+      ),
+      ("{small_search} --repaint D1=2", "two routes would tie for the shortest"),
+      ("{small_search} --repaint E2=2", "it would have no dead end"),
+      ("{limited} --repaint A1=2", "it would have no false trail for someone who works backward"),
+      ("{limited} --repaint C2=4", "its route wouldn't be within --jumps"),
+      ("{limited} --repaint D2=4", "a number would be above --longest"),
+    )
+    stderr = "rabbit-jumps: --repaint would spoil the maze: {harm}\n"
+    expect run_command("{arguments} --out yard") == CommandResult { exit_code: 1, stderr }
+    expect yard_contents() == before
+  })
+}
+
 const picture_names = ["plan.svg", "key.svg", "map.svg"]
 const new_maze = "--rows 3 --columns 4 --changes 200 --seed 2"
 

@@ -29,7 +29,13 @@ pub Repaint is FromText {
 
 fn Repaint.square(self, grid: Grid) -> Square { @row * grid.columns + @column }
 
-pub type Mistake = off_the_grid | on_the_goal | allows_no_jump | given_twice
+pub table Mistake | message: LogLine {
+  off_the_grid    | "that square is off the grid"
+  on_the_goal     | "that's the carrot's square, which has no number"
+  allows_no_jump  | "every jump of that length would leave the grid"
+  given_twice     | "that square was given twice"
+}
+
 pub data Misfit { repaint: Repaint, mistake: Mistake }
 
 // Fails for what is wrong whichever maze is on the grid.

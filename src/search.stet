@@ -6,6 +6,7 @@ import ./board { Board, Grid, Square, start }
 import ./limits { Limits, no_limits }
 import ./maze { Level, Maze }
 import ./rating { rate }
+import ./repaint { Repaint }
 
 pub type Changes = Int where it >= 1, "has to be at least 1"
 
@@ -16,6 +17,8 @@ pub data Recipe {
   limits: Limits = no_limits,
   seed: u64,
   changes: Changes,
+  // In reading order. The search doesn't look at these, so it finds the maze that was painted.
+  repaints: List<Repaint> = [],
 }
 
 // This many boards are tuned side by side, however many cores there are, and the best one is kept.
@@ -27,7 +30,7 @@ const last_temperature = 8.0
 
 data Candidate { board: Board, merit: Int }
 
-// Returns none if every board that it tried had a fault.
+// The maze before any repaint. Returns none if every board that it tried had a fault.
 pub fn make_maze(recipe: Recipe) -> Maze? {
   claim if result is some(made) { made.level == recipe.level and made.limits == recipe.limits }
 

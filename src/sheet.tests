@@ -4,6 +4,7 @@ import ./plan
 import ./reading {
   command_lines, drawn_name, expect_clear_lines, labels, note_places, points_after, tiles,
 }
+import ./repaint { Repaint }
 import ./samples { board_of, quick_maze, random_board, svg_of }
 import ./trap_map
 
@@ -68,6 +69,11 @@ test "the longest command stays whole and on the page" {
     limits: Limits { jumps: JumpRange { fewest: 98, most: 99 }, longest: 9, wander: 1_000_000 },
     seed: u64.max_value(),
     changes: Int.max_value(),
+    repaints: List.filled_by(each(0, grid.goal()), square => Repaint {
+      row: grid.row(square),
+      column: grid.column(square),
+      number: 1,
+    }),
   })
 }
 

@@ -17,7 +17,8 @@ pub fn command(recipe: Recipe) -> Text {
   level = if recipe.level is :beginner { " --beginner" } else { "" }
   size = "--rows {recipe.grid.rows} --columns {recipe.grid.columns}"
   limits = limit_options(recipe.limits)
-  "rabbit-jumps {size}{level}{limits} --seed {recipe.seed} --changes {recipe.changes}"
+  repaints = recipe.repaints.map(repaint => " --repaint {repaint}").join("")
+  "rabbit-jumps {size}{level}{limits} --seed {recipe.seed} --changes {recipe.changes}{repaints}"
 }
 
 fn limit_options(limits: Limits) -> Text {
