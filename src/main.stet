@@ -16,6 +16,15 @@ import ./wording
 claim before save_pictures(_, _, _) { search.make_maze returned some(_) }
 claim never uses files except [save_pictures]
 
+// Only the maze that was found is repainted, and only with repaints that were checked.
+claim before repaint.apply(found, repaints) {
+  search.make_maze returned some(found) and repaint.check_fit(repaints, _) returned _
+}
+
+// What is drawn and printed is the repainted maze.
+claim before save_pictures(_, made, recipe) { repaint.apply(_, recipe.repaints) returned made }
+claim before wording.summary(made, recipe) { repaint.apply(_, recipe.repaints) returned made }
+
 // Makes a maze where each square's number says how many squares to hop in a straight line.
 // --jumps, --longest and --wander limit how hard it is, alone or together. A maze's wander is the
 // average number of jumps for a child who hops at random, and starts again from any dead end.

@@ -38,8 +38,38 @@ pub table Mistake | message: LogLine {
 
 pub data Misfit { repaint: Repaint, mistake: Mistake }
 
+// Each names its own numbered square, from which a jump of that length stays on the grid.
+spec fn all_fit(repaints: [Repaint], grid: Grid) -> Bool {
+  every i, one in repaints {
+    one.row < grid.rows
+      and one.column < grid.columns
+      and not (one.row == grid.rows - 1 and one.column == grid.columns - 1)
+      and (one.row - one.number >= 0
+        or one.row + one.number < grid.rows
+        or one.column - one.number >= 0
+        or one.column + one.number < grid.columns)
+      and every j in 0..i {
+        repaints[j].row != one.row or repaints[j].column != one.column
+      }
+  }
+}
+
+// Each named square has its new number, and every other square has its old one.
+spec fn is_repainted(board: Board, original: Board, repaints: [Repaint]) -> Bool {
+  board.grid == original.grid
+    and (every one in repaints {
+      board.numbers.get(one.row * board.grid.columns + one.column) == one.number
+    })
+    and every square in 0..original.numbers.size {
+      board.numbers.get(square) == original.numbers[square]
+        or any one in repaints { one.row * board.grid.columns + one.column == square }
+    }
+}
+
 // Fails for what is wrong whichever maze is on the grid.
 pub fn check_fit(repaints: [Repaint], grid: Grid) {
+  claim succeeds == all_fit(repaints, grid)
+
   for i, repaint in repaints {
     if mistake_in(repaint, repaints[..i], grid) is some(mistake) {
       fail Misfit { repaint, mistake }
@@ -61,10 +91,20 @@ fn mistake_in(repaint: Repaint, earlier: [Repaint], grid: Grid) -> Mistake? {
 // The repaints all change together, so only the finished board is checked. Fails with a maze.Flaw
 // if that breaks any rule or limit that the original keeps.
 pub fn apply(original: Maze, repaints: [Repaint]) -> Maze {
+  claim if succeeds and all_fit(repaints, original.board.grid) {
+    is_repainted(result.board, original.board, repaints)
+  }
+
+  claim if succeeds {
+    result.level == original.level and result.limits == original.limits
+  }
+
   Maze.of(painted_over(original.board, repaints), original.level, original.limits)
 }
 
 fn painted_over(original: Board, repaints: [Repaint]) -> Board {
+  claim if all_fit(repaints, original.grid) { is_repainted(result, original, repaints) }
+
   var board = original
   for repaint in repaints { board.numbers[repaint.square(board.grid)] = repaint.number }
   board
