@@ -1,7 +1,11 @@
+import ./key
 import ./limits { JumpRange, Limits }
+import ./marks { covered_heads, covered_labels, covered_numbers, hidden_arcs }
 import ./maze { Level }
 import ./model { Model }
-import ./samples { board_of }
+import ./reading { drawn_model, expect_clear_lines }
+import ./samples { board_of, model_of, quick_maze, shapes }
+import ./trap_map
 
 expect Repaint.read("B4=3") == Repaint { row: 3, column: 1, number: 3 }
 expect Repaint.read("A1=1") == Repaint { row: 0, column: 0, number: 1 }
@@ -105,4 +109,35 @@ test "repaints are judged together, and not one at a time" {
 
   for alone in ["A1=1", "B4=1"] { _ = repainted(yard, alone) }
   expect repainted(yard, "A1=1 B4=1") fails :tied_routes
+}
+
+// The search didn't choose these boards, so nothing has steered them away from odd routes.
+test "every single repaint of a maze is refused, or gives true answers and clear pictures" {
+  set_time_limit(120s)
+  (original, recipe) = quick_maze(each(shapes), each(Level.all))
+  (grid, level) = (recipe.grid, recipe.level)
+  var accepted_count = 0
+  for square in 0..grid.goal() {
+    for number in 1..=grid.longest_jump(square) {
+      repaint = Repaint { row: grid.row(square), column: grid.column(square), number }
+      made = apply(original, [repaint]) catch _ { continue }
+      accepted_count += 1
+
+      var model = model_of(original.board)
+      model.numbers[square] = number
+      expect model.shortest_routes() == [made.route.map(at => Int(at))]
+      expect model.dead_ends().size == made.dead_end_count()
+      expect model.dead_ends().is_empty() == (level is :beginner)
+      for drawn in [key.draw(made), trap_map.draw(made)] {
+        svg = drawn.svg(recipe)
+        expect drawn_model(svg) == model
+        expect covered_heads(svg) == [] and hidden_arcs(svg) == []
+        expect covered_labels(svg) == [] and covered_numbers(svg) == []
+        expect_clear_lines(svg)
+      }
+    }
+  }
+
+  // Each square accepts the number that it has, so some of these were real changes.
+  expect accepted_count > grid.goal()
 }
