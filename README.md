@@ -23,8 +23,9 @@ It prints the grid, its route, its dead ends and the command that makes it again
 | `--wander N` | The maze's wander is at most this. From 1 to 1000000 |
 | `--seed N` | Repeats a maze. Without it, each run picks a seed |
 | `--changes N` | How many changes to try on each of four boards: 200000 by default |
+| `--repaint B4=3` | Makes the same maze, and then puts that number on that square. It needs `--seed`, and can be given once for each square |
 
-It exits with 1 if it finds no maze, 2 for a wrong option, and 3 if a picture can't be saved.
+It exits with 1 if it finds no maze or a repaint would spoil it, 2 for a wrong option, and 3 if a picture can't be saved.
 
 A save never leaves pictures of two mazes. If one of the three names is a link, a folder or a read-only file, or a new picture can't be written in full, every old picture stays as it was. So the disk needs room for both sets. **If a run fails or is killed later than that, pictures may be missing,** but those that remain are whole and show one maze. Run it again to get all three. That also removes any hidden working files that a killed run left.
 
@@ -41,8 +42,26 @@ The key gives the maze's own largest number and wander, and so does the printout
 
 You never get a near miss. If `--jumps` is too low to get down and across the grid, it exits with 2 at once and says how many are needed. If the search finds nothing, it exits with 1. The limits may be impossible, or so tight that it missed the few mazes that keep them, so loosen them or try more `--changes`.
 
+## Repainting a square
+To give a painted maze a new answer, add `--repaint` to the command on its sheet. This turns a route of 14 jumps into one of 18:
+
+    tmp/rabbit-jumps --seed 1 --repaint B4=3 --out tmp/yard
+
+Name the square as the plan does, with a capital letter, and give it a number from 1 to 9, which may be the one that it has. Several repaints all change together, and every other square keeps its number. The printout and the three sheets describe the repainted grid, and their command ends with your repaints in reading order. To repaint one of those squares again, change its `--repaint`.
+
+It exits with 2, before any search, for a malformed value, a square that's off the grid or is the carrot's, a number that allows no jump, a square that's given twice, or a missing `--seed`.
+
+**A repainted maze has to keep the same rules as any other,** and about half of all single repaints don't. So run the command before you paint. It exits with 1, says what's wrong, and prints and saves nothing, if:
+- the carrot or any other square couldn't be reached from the rabbit;
+- two routes would tie for the shortest;
+- a beginner's maze would have a dead end, or any other maze would have none;
+- there would be no false trail from one of the ends;
+- it would break `--jumps`, `--longest` or `--wander`.
+
+Then try another number or square, or add a second repaint that mends the first. Don't loosen a limit to make room, since other limits can make another maze. A repaint that's accepted may shorten the route or leave it as it was, so look at the Route line.
+
 ## What's proved, and what's tested
-**Checked on every run.** The search isn't proved. Instead, every maze is checked before anything is printed or drawn, and it's proved that in a maze that passes the check (src/maze.stet):
+**Checked on every run.** The search isn't proved. Instead, every maze, repainted or not, is checked before anything is printed or drawn, and it's proved that in a maze that passes the check (src/maze.stet):
 - the route goes from the start to the goal, and each jump is exactly as long as its square says;
 - every other way to the goal takes more jumps;
 - every square can be reached from the start, and every numbered square has a jump;
@@ -54,6 +73,8 @@ You never get a near miss. If `--jumps` is too low to get down and across the gr
 **Also proved:**
 - A jump, as those claims use the word, goes along one row or column, covers exactly its square's number, stays on the grid and never leaves the goal. Every such move counts as a jump (src/board.stet).
 - No route on a board that keeps `--longest` has fewer jumps than the grid is said to need (src/limits.stet). That the command refuses just the `--jumps` below that figure is only tested.
+- A repaint gives each named square its number, leaves every other square as it was, and is checked against the original's level and limits. Repaints fit the grid just when each names its own numbered square and allows a jump from it (src/repaint.stet).
+- The maze that is repainted is the one that the search found, and the repainted one is what's handed to the printout and the pictures (src/main.stet). That `--repaint` is read correctly, and doesn't change what the search finds, is only tested.
 - No file or folder is touched until a maze has been found (src/main.stet).
 - No old picture is removed until all three new ones have been written and synced, and no new one takes its name until all three old ones are gone (src/saving.stet). That is the order of one run's steps. What they leave on the disk is only tested.
 - Of the false trails that were found in one direction, the one that is picked for the map has the highest score for being misleading (src/trap_map.stet). The score itself, and that no trail is missed, are only tested.
@@ -63,6 +84,7 @@ You never get a near miss. If `--jumps` is too low to get down and across the gr
 - The search finds a maze of the size that was asked for, with a long route and deep trails, and a seed repeats it. With no limits, every size and level that the options accept has a maze.
 - The wander, which is worked out in floating point, agrees with the exact fraction to 14 digits. The Difficulty line gives the wander and the largest number of the maze that it's shown with.
 - The limits on the command line are the ones that the check is given, and the printed command repeats them. Within them the route is still long and the traps deep. slow/seeds.sh, which is run by hand, times three sets of limits on twenty seeds.
+- The printout and all three sheets show the repainted grid and its answers, and their command makes it again. A refused repaint says why, and leaves old pictures alone.
 - The printout and the pictures are faithful. The tests read them back: the numbers, labels, colors, arcs and badges, the plan's counts and advice, the key's instructions, and the map's trails and notes. The map's words and its arcs give the same two trails.
 - Each picture is saved under its own name, never through a link, and plan.svg shows no answer.
 - A link, a folder, a read-only picture or a disk with no room for the new pictures leaves the folder as it was. A kill, a power cut or a failing disk leaves whole pictures of one maze, and the next save leaves no working file. Two runs into one folder leave the pictures of one maze.
