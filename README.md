@@ -73,8 +73,8 @@ Then try another number or square, or add a second repaint that mends the first.
 **Also proved:**
 - A jump, as those claims use the word, goes along one row or column, covers exactly its square's number, stays on the grid and never leaves the goal. Every such move counts as a jump (src/board.stet).
 - No route on a board that keeps `--longest` has fewer jumps than the grid is said to need (src/limits.stet). That the command refuses just the `--jumps` below that figure is only tested.
-- A repaint gives each named square its number, leaves every other square as it was, and is checked against the original's level and limits. Repaints fit the grid just when each names its own numbered square and allows a jump from it (src/repaint.stet).
-- The maze that is repainted is the one that the search found, and the repainted one is what's handed to the printout and the pictures (src/main.stet). That `--repaint` is read correctly, and doesn't change what the search finds, is only tested.
+- Repaints are found to fit a grid just when each names its own numbered square and allows a jump from it. Those that fit give each named square its number and leave every other square as it was, and the result is checked against the original's level and limits (src/repaint.stet).
+- The maze that is repainted is the one that the search found, and the repainted one is what's handed to the printout and the pictures (src/main.stet). That `--repaint` is read correctly, is fitted to the right grid and doesn't change what the search finds is only tested.
 - No file or folder is touched until a maze has been found (src/main.stet).
 - No old picture is removed until all three new ones have been written and synced, and no new one takes its name until all three old ones are gone (src/saving.stet). That is the order of one run's steps. What they leave on the disk is only tested.
 - Of the false trails that were found in one direction, the one that is picked for the map has the highest score for being misleading (src/trap_map.stet). The score itself, and that no trail is missed, are only tested.
