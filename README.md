@@ -61,25 +61,34 @@ It exits with 2, before any search, for a malformed value, a square that's off t
 Then try another number or square, or add a second repaint that mends the first. Don't loosen a limit to make room, since other limits can make another maze. A repaint that's accepted may shorten the route or leave it as it was, so look at the Route line.
 
 ## What's proved, and what's tested
-**Checked on every run.** The search isn't proved. Instead, every maze, repainted or not, is checked before anything is printed or drawn, and it's proved that in a maze that passes the check (src/maze.stet):
-- the route goes from the start to the goal, and each jump is exactly as long as its square says;
-- every other way to the goal takes more jumps;
-- every square can be reached from the start, and every numbered square has a jump;
-- the dead ends are just the squares from which the goal can't be reached;
+**Checked on every run.** The search isn't proved. Instead, every maze, repainted or not, is checked before anything is printed or drawn. It's proved that in a maze that passes the check (src/maze.stet):
+- the route goes from the rabbit to the carrot, and each jump is exactly as long as its square says;
+- every other way to the carrot takes more jumps;
+- every square can be reached from the rabbit, and every numbered square has a jump;
+- the dead ends are just the squares from which the carrot can't be reached;
 - a beginner's maze has no dead end, and any other maze has at least one;
-- there is a false trail from the start's side, and one for someone who works backward. Each leaves the route for at least two squares and ends on one that the solver has seen. After its wrong turn, there is no way to get further along the route without going back over a part that was already passed;
-- the route's jumps are within `--jumps`, no number is above `--longest`, and the wander that the program works out is at most `--wander`. That this figure is the true average is only tested.
+- there is a false trail for the rabbit, and one for someone who works backward. Each leaves the route for at least two squares, and ends on a square that the solver has seen;
+- a solver who takes a false trail can't get further along the route without going back to a part of it that they've passed;
+- the route's jumps are within `--jumps`, and no number is above `--longest`;
+- the wander that the program works out is at most `--wander`. That this figure is the true average is only tested.
 
 **Also proved:**
-- A jump, as those claims use the word, goes along one row or column, covers exactly its square's number, stays on the grid and never leaves the goal. Every such move counts as a jump (src/board.stet).
-- No route on a board that keeps `--longest` has fewer jumps than the grid is said to need (src/limits.stet). That the command refuses just the `--jumps` below that figure is only tested.
-- Repaints are found to fit a grid just when each names its own numbered square and allows a jump from it. Those that fit give each named square its number and leave every other square as it was, and the result is checked against the original's level and limits (src/repaint.stet).
-- The maze that is repainted is the one that the search found, and the repainted one is what's handed to the printout and the pictures (src/main.stet). That `--repaint` is read correctly, is fitted to the right grid and doesn't change what the search finds is only tested.
-- No file or folder is touched until a maze has been found (src/main.stet).
-- No old picture is removed until all three new ones have been written and synced, and no new one takes its name until all three old ones are gone (src/saving.stet). That is the order of one run's steps. What they leave on the disk is only tested.
-- Of the false trails that were found in one direction, the one that is picked for the map has the highest score for being misleading (src/trap_map.stet). The score itself, and that no trail is missed, are only tested.
+- The jumps in those rules are just the moves that a child may make: along one row or column, exactly as far as the square says, never off the grid and never from the carrot (src/board.stet).
+- The program works out how many jumps it takes to get down and across, and no maze within `--longest` has a shorter route (src/limits.stet). That it refuses just the `--jumps` below that figure is only tested.
+- A repaint gives each named square its number, and leaves every other square as the search made it. The result keeps the same rules and limits as the original (src/repaint.stet). That the search makes the same maze with `--repaint` as without is only tested.
+- A repaint is refused if its square is off the grid, is the carrot's or is given twice, or if its number allows no jump (src/repaint.stet).
+- The repainted maze is the one that's handed to the printout and the pictures (src/main.stet).
+- No file or folder is touched until a maze has been found and its repaints have been accepted (src/main.stet).
+- A run removes no old picture until all three new ones have been written and synced, and gives no new one its name until all three old ones are gone (src/saving.stet). What those steps leave on the disk is only tested.
+- In each direction, the false trail that's picked for the map has the highest score for being misleading, of those that were found (src/trap_map.stet). The score itself, and that no trail is missed, are only tested.
 
-**Only tested.** The proofs say nothing of what is drawn, and would hold for a check that refused every board. They don't say that the route is long, or that a false trail is convincing. Tests cover the rest, mostly against a slow model of the game:
+**What those proofs all leave out:**
+- That your options are read and passed on correctly. The rules are proved for whatever size, level (`--beginner` or not), limits and repaints the checks are handed.
+- That the printout and the pictures show the maze correctly.
+- That a good maze or repaint is accepted. The proofs would hold for a check that refused them all.
+- That the route is long, or that a false trail is convincing. The search aims for both, but nothing asks them of a repaint.
+
+**Only tested,** mostly against a slow model of the game:
 - The check accepts just the boards that keep the rules, and the search's rating agrees with it.
 - The search finds a maze of the size that was asked for, with a long route and deep trails, and a seed repeats it. With no limits, every size and level that the options accept has a maze.
 - The wander, which is worked out in floating point, agrees with the exact fraction to 14 digits. The Difficulty line gives the wander and the largest number of the maze that it's shown with.
