@@ -577,3 +577,18 @@ test "two runs into one folder leave the pictures of one maze" with scenarios {
   arguments = "--rows 4 --columns 4 --changes 500 --out yard"
   with_tool(() => check_concurrent("{arguments} --seed 1", "{arguments} --seed 2"))
 }
+
+fn notice(arguments: Str) -> Text {
+  "rabbit-jumps: replacing the sheets of: rabbit-jumps {arguments}\n"
+}
+
+test "a second run with no seed says how to make the first maze again" with scenarios {
+  with_tool(() => {
+    request = "--rows 5 --columns 5 --beginner --changes 2000 --out nursery"
+    first = run_command(request)
+    (_, some(arguments)) = first.stdout.cut_text("Made by: rabbit-jumps ") else panic("no recipe")
+    second = run_command(request)
+    expect second.exit_code == 0 and second.stderr == notice(arguments.trim())
+    expect run_command(arguments.trim()) == first
+  })
+}
