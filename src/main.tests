@@ -5,6 +5,7 @@ import server/scenarios {
 }
 import ./model { Model }
 import ./reading { command_lines, drawn_arcs, drawn_model, tiles }
+import ./samples { longest_recipe, random_board }
 
 fn with_tool(scene: fn()) { scenarios.run(main, autostart: false, scene) }
 
@@ -590,5 +591,69 @@ test "a second run with no seed says how to make the first maze again" with scen
     second = run_command(request)
     expect second.exit_code == 0 and second.stderr == notice(arguments.trim())
     expect run_command(arguments.trim()) == first
+  })
+}
+
+test "a save gives the whole command of any sheet that it replaces" (recipe: Recipe)
+    with scenarios {
+  repaints = recipe.repaints.sorted_by(one => (one.row, one.column))
+  with_tool(() => expect_notice_of(Recipe { ..recipe, repaints }))
+}
+
+test "a save gives even the longest command whole" with scenarios {
+  grid = Grid { rows: 10, columns: each(3, 10) }
+  with_tool(() => expect_notice_of(longest_recipe(grid, grid.goal())))
+}
+
+fn expect_notice_of(recipe: Recipe) {
+  write_file("yard/plan.svg", plan.draw(random_board(recipe.grid, 1), recipe.level).svg(recipe))
+  run = run_command("{new_maze} --out yard")
+  expect run.exit_code == 0
+  expect run.stderr == "rabbit-jumps: replacing the sheets of: {wording.command(recipe)}\n"
+}
+
+const old_mazes: List<Text> = [
+  "--rows 3 --columns 4 --seed 1 --changes 200",
+  "--rows 3 --columns 3 --seed 2 --changes 200",
+  "--rows 3 --columns 4 --seed 2 --changes 201",
+]
+
+// Puts the sheet of this name and command in yard.
+fn leave_sheet(name: Str, arguments: Str) {
+  expect run_command("{arguments} --out spare").exit_code == 0
+  write_file("yard/{name}", read_file("spare/{name}") else panic("a picture is missing"))
+}
+
+test "a save gives each other command once, in the order plan, key, map" with scenarios {
+  set_time_limit(120s)
+  with_tool(() => {
+    var wanted = List<Text>()
+    for name in picture_names {
+      match each(0..old_mazes.size + 2) {
+        0 => {}
+        1 => leave_sheet(name, new_maze)
+        choice => {
+          leave_sheet(name, old_mazes[choice - 2])
+          wanted.push_unique(notice(old_mazes[choice - 2]))
+        }
+      }
+    }
+
+    fresh = run_command("{new_maze} --out fresh")
+    expect run_command("{new_maze} --out yard")
+      == CommandResult { ..fresh, stderr: wanted.join("") }
+    expect pictures() == pictures("fresh")
+  })
+}
+
+test "however a save ends, each old sheet is still there or its command was given" with scenarios {
+  with_tool(() => {
+    for i, name in picture_names { leave_sheet(name, old_mazes[i]) }
+    before = pictures()
+
+    run = simulate(() => run_command("{new_maze} --out yard"))
+    for i, name in picture_names {
+      expect read_file("yard/{name}") == before[i] or run.stderr.contains(notice(old_mazes[i]))
+    }
   })
 }

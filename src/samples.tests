@@ -1,8 +1,10 @@
 // Boards for the tests to share.
 import random
 import ./board { Board, Grid, Length, max_length }
+import ./limits { JumpRange, Limits }
 import ./maze { Level, Maze }
 import ./model { Model }
+import ./repaint { Repaint }
 import ./search { Recipe }
 import ./sheet { Sheet }
 
@@ -31,6 +33,22 @@ pub const shapes = [
 pub fn quick_maze(grid: Grid, level: Level) -> (Maze, Recipe) {
   recipe = Recipe { grid, level, seed: 5, changes: 4000 }
   (search.make_maze(recipe) else panic("no maze was found"), recipe)
+}
+
+// Every option is as long as it can be.
+pub fn longest_recipe(grid: Grid, repaint_count: Size) -> Recipe {
+  Recipe {
+    grid,
+    level: :beginner,
+    limits: Limits { jumps: JumpRange { fewest: 98, most: 99 }, longest: 9, wander: 1_000_000 },
+    seed: u64.max_value(),
+    changes: Int.max_value(),
+    repaints: List.filled_by(repaint_count, square => Repaint {
+      row: grid.row(square),
+      column: grid.column(square),
+      number: 1,
+    }),
+  }
 }
 
 // A picture of a board that no search made.

@@ -1,11 +1,9 @@
 import ./key
-import ./limits { JumpRange, Limits }
 import ./plan
 import ./reading {
   command_lines, drawn_name, expect_clear_lines, labels, note_places, points_after, tiles,
 }
-import ./repaint { Repaint }
-import ./samples { board_of, quick_maze, random_board, svg_of }
+import ./samples { board_of, longest_recipe, quick_maze, random_board, svg_of }
 import ./trap_map
 
 fn blank_sheet(grid: Grid, note_count: Size = 1) -> Text {
@@ -63,18 +61,7 @@ test "any command stays whole and on the page" (recipe: Recipe) { expect_whole_c
 
 test "the longest command stays whole and on the page" {
   grid = Grid { rows: 10, columns: each(3..=10) }
-  expect_whole_command(Recipe {
-    grid,
-    level: :beginner,
-    limits: Limits { jumps: JumpRange { fewest: 98, most: 99 }, longest: 9, wander: 1_000_000 },
-    seed: u64.max_value(),
-    changes: Int.max_value(),
-    repaints: List.filled_by(each(0, grid.goal()), square => Repaint {
-      row: grid.row(square),
-      column: grid.column(square),
-      number: 1,
-    }),
-  })
+  expect_whole_command(longest_recipe(grid, each(0, grid.goal())))
 }
 
 // From 0 for black to 255 for white.
