@@ -96,6 +96,19 @@ fn further_lines(lines: [Text], left: Int) -> List<Html> {
   lines.map(line => "<tspan x=\"{left}\" dy=\"{command_line_height}\">{line}</tspan>")
 }
 
+// The command at the foot of a saved sheet, on one line. Old sheets have to stay readable.
+pub fn command_on(svg: Str) -> Text? {
+  for element in svg.split_text("<text") {
+    (inside, some(_)) = element.cut_text("</text>") else continue
+    words = without_tags("<text{inside}")
+    if wording.is_command(words) { return words }
+  }
+
+  none
+}
+
+fn without_tags(xml: Str) -> Text { xml.split('>').map(piece => piece.cut('<').0).join("") }
+
 fn placed(x: Int, y: Int, content: Html) -> Html {
   "<g transform=\"translate({x} {y})\">{content}</g>\n"
 }

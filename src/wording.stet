@@ -1,8 +1,9 @@
 // A maze in words, for the terminal and for the captions of the pictures.
-import ./board { Board, Grid, Square, column_letters }
-import ./limits { Limits, no_limits }
+import ./board { Board, Grid, Side, Square, column_letters }
+import ./limits { JumpRange, Limits, Longest, MostWander, no_limits }
 import ./maze { Maze }
-import ./search { Recipe }
+import ./repaint { Repaint }
+import ./search { Changes, Recipe }
 import ./wander
 
 pub fn column_name(column: Size) -> Str { column_letters[column..=column] }
@@ -27,6 +28,35 @@ fn limit_options(limits: Limits) -> Text {
   if limits.longest is some(longest) { text += " --longest {longest}" }
   if limits.wander is some(most) { text += " --wander {most}" }
   text
+}
+
+// Whether `command` writes just this for some recipe. If so, it's safe to show and to run.
+pub fn is_command(text: Str) -> Bool { recipe_in(text) is some(recipe) and command(recipe) == text }
+
+// Passes over any word that it doesn't know.
+fn recipe_in(text: Str) -> Recipe? {
+  words = text.words().list()
+  Recipe {
+    grid: Grid {
+      rows: try Side.of(try value_of("--rows", words).to_int()),
+      columns: try Side.of(try value_of("--columns", words).to_int()),
+    },
+    level: if words.has("--beginner") { :beginner } else { :standard },
+    limits: Limits {
+      jumps: JumpRange.read(value_of("--jumps", words)),
+      longest: if value_of("--longest", words).to_int() is some(n) { Longest.of(n) } else { none },
+      wander: if value_of("--wander", words).to_int() is some(n) { MostWander.of(n) } else { none },
+    },
+    seed: try value_of("--seed", words).to_u64(),
+    changes: try Changes.of(try value_of("--changes", words).to_int()),
+    repaints: words.filter_map(word => Repaint.read(word)).sorted_by(one => (one.row, one.column)),
+  }
+}
+
+// This is empty if the option isn't there, or has no value.
+fn value_of(option: Str, words: [Str]) -> Str {
+  at = words.find(option) else return ""
+  words.get(at + 1) else ""
 }
 
 pub fn difficulty(board: Board) -> Text {
