@@ -18,6 +18,7 @@
 11. The Difficulty line is true of the maze that it's shown with.
 12. Each square that `--repaint` names has the number that was given, and every other square has the number that the same command gives it without `--repaint`.
 13. The printout and the three sheets all show the repainted grid.
+14. No save removes an unedited, readable sheet with another command before it has given the user that command, even if the save then fails.
 
 ## Other rules
 - Jumps go along a row or a column. They are never diagonal, and never leave the grid or wrap around it.
@@ -51,6 +52,9 @@
 - The plan counts each number as in "Number 1: 7 squares", or "1 square" for one.
 - A plan that isn't for beginners says "Going round in circles? Go back to the rabbit and start again." A beginner's plan doesn't.
 - If a picture's name is a symbolic link or a folder, or a new picture can't be written in full, the save fails and every old picture stays exactly as it was. The folder itself may be a link.
+- A save gives each old command once, in the order plan, key, map, whichever version saved the sheet. Commands are compared as text, so two that make the same maze still differ.
+- It says nothing of a file that can't be read, is over 16 MB, or shows no command just as this program words it. Nor does a save that fails before it comes to removing sheets.
+- If standard error can't be written, or the machine is too busy to read an old sheet, the save fails and every old picture stays.
 - If a save fails or is killed later than that, pictures may be missing, but those that remain are whole and show one maze.
 - A failed save exits with 3, names what it couldn't save, and prints no maze.
 - A save that succeeds leaves no working file, from that run or an earlier one. No save changes the user's other files.

@@ -29,6 +29,12 @@ It exits with 1 if it finds no maze or a repaint would spoil it, 2 for a wrong o
 
 A save never leaves pictures of two mazes. If one of the three names is a link, a folder or a read-only file, or a new picture can't be written in full, every old picture stays as it was. So the disk needs room for both sets. **If a run fails or is killed later than that, pictures may be missing,** but those that remain are whole and show one maze. Run it again to get all three. That also removes any hidden working files that a killed run left.
 
+A sheet may be the only record of a painted maze's seed. So before a save removes a sheet that has another command, it prints that command on standard error. Keep it, and you can make the old sheets again, or repaint that yard.
+
+    rabbit-jumps: replacing the sheets of: rabbit-jumps --rows 6 --columns 6 --seed 1 --changes 200000
+
+One surviving sheet is enough. **An edited sheet may not be recognized,** and is then replaced without a word, as is a file that can't be read.
+
 ## Choosing how hard it is
 `--jumps`, `--longest` and `--wander` are limits. They work alone or together, and within them the search still prefers a long route and convincing traps. For small children, try:
 
@@ -80,6 +86,7 @@ Then try another number or square, or add a second repaint that mends the first.
 - The repainted maze is the one that's handed to the printout and the pictures (src/main.stet).
 - No file or folder is touched until a maze has been found and its repaints have been accepted (src/main.stet).
 - A run removes no old picture until all three new ones have been written and synced, and gives no new one its name until all three old ones are gone (src/saving.stet). What those steps leave on the disk is only tested.
+- A run removes no old picture until it has tried to read it, and has written to standard error every other command that it recognized (src/saving.stet). Recognizing a sheet's command is only tested.
 - In each direction, the false trail that's picked for the map has the highest score for being misleading, of those that were found (src/trap_map.stet). The score itself, and that no trail is missed, are only tested.
 
 **What those proofs all leave out:**
@@ -96,6 +103,7 @@ Then try another number or square, or add a second repaint that mends the first.
 - The printout and all three sheets show the repainted grid and its answers, and their command makes it again. A refused repaint says why, and leaves old pictures alone.
 - The printout and the pictures are faithful. The tests read them back: the numbers, labels, colors, arcs and badges, the plan's counts and advice, the key's instructions, and the map's trails and notes. The map's words and its arcs give the same two trails.
 - Each picture is saved under its own name, never through a link, and plan.svg shows no answer.
+- Any sheet's command is recognized, however long it is. A save gives each old command once and in order, and says nothing of other files.
 - A link, a folder, a read-only picture or a disk with no room for the new pictures leaves the folder as it was. A kill, a power cut or a failing disk leaves whole pictures of one maze, and the next save leaves no working file. Two runs into one folder leave the pictures of one maze.
 - No line or badge covers an arrowhead, a label or the middle of a square's number. No arc lies wholly under another, and each number stands out from its square. The words below each grid, even the longest command, stay on the page and clear of each other, by an estimate of the font's widths.
 

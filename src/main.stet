@@ -66,6 +66,7 @@ fn Options.recipe(self) -> Recipe {
 fn save_pictures(path: Path, made: Maze, recipe: Recipe) {
   saving.save_set(
     path,
+    command: wording.command(recipe),
     plan_svg: plan.draw(made.board, made.level).svg(recipe),
     key_svg: key.draw(made).svg(recipe),
     map_svg: trap_map.draw(made).svg(recipe),

@@ -1,5 +1,6 @@
 // These tests run the real main on a simulated machine.
 import file_details
+import tasks
 import server/scenarios {
   CommandResult, check_concurrent, main_host, read_file, read_file_bytes, run_command, write_file,
 }
@@ -465,6 +466,7 @@ fn expect_harmless_failure(culprit: Str) {
   before = yard_contents()
   run = run_command("{new_maze} --out yard")
   expect run.exit_code == 3 and run.stdout == "" and run.stderr.contains("yard/{culprit}")
+  expect not run.stderr.contains("replacing")
   expect yard_contents() == before
 }
 
@@ -653,7 +655,57 @@ test "however a save ends, each old sheet is still there or its command was give
 
     run = simulate(() => run_command("{new_maze} --out yard"))
     for i, name in picture_names {
+      if has_failed_to_read(name) { continue }
       expect read_file("yard/{name}") == before[i] or run.stderr.contains(notice(old_mazes[i]))
     }
+  })
+}
+
+// Whether the disk reported an error in this file.
+fn has_failed_to_read(name: Str) -> Bool {
+  Fs.read.calls.any(
+    call => call.result is :failed(:other) and call.args.at is :below(_, path) and path == name
+  )
+}
+
+test "a save says nothing of a file that can't be read, or shows no command" with scenarios {
+  with_tool(() => {
+    leave_sheet("key.svg", old_mazes[0])
+    leave_sheet("plan.svg", old_mazes[1])
+    svg = picture("plan")
+    match each(0..5) {
+      0 => main_host().run_function(() => file_details.chmod("yard/plan.svg", 0o200))
+      1 => write_file("yard/plan.svg", "")
+      2 => write_file("yard/plan.svg", [0xff, 0xfe, 0])
+      3 => write_file("yard/plan.svg", svg.cut_text("0</text>\n</g>\n</svg>").0)
+      else => write_file("yard/plan.svg", svg.replace("--changes 200", "--changes 200; rm key.svg"))
+    }
+
+    run = run_command("{new_maze} --out yard")
+    expect run.exit_code == 0 and run.stderr == notice(old_mazes[0])
+  })
+}
+
+test "of two runs at once, the later gives the command of the earlier" with scenarios {
+  with_tool(() => {
+    leave_sheet("map.svg", old_mazes[2])
+    runs = simulate(only: [:slow], () => {
+      tasks.map(old_mazes[..2], arguments => run_command("{arguments} --out yard"))
+    })
+
+    later = if picture("plan").contains(old_mazes[0]) { 0 } else { 1 }
+    expect runs[1 - later].stderr == notice(old_mazes[2])
+    expect runs[later].stderr == notice(old_mazes[1 - later])
+  })
+}
+
+test "a sheet that the machine is too busy to read stays as it was" with scenarios {
+  with_tool(() => {
+    set_up_yard()
+    before = yard_contents()
+    Fs.read.answer_next(:failed(each(:too_many, :busy)))
+    run = run_command("{new_maze} --out yard")
+    expect run.exit_code == 3 and run.stderr.contains("yard/plan.svg")
+    expect yard_contents() == before
   })
 }

@@ -2,14 +2,26 @@
 import file_changes { PendingFile, SaveOptions }
 import io
 import system
+import ./sheet
 
-pub fn save_set(path: Path, plan_svg: Str, key_svg: Str, map_svg: Str) {
+// This is a hundred times the largest sheet, so that a stray file can't use up the memory.
+const max_sheet_bytes = 16_000_000
+
+// `command` is the one on the new pictures.
+pub fn save_set(path: Path, command: Str, plan_svg: Str, key_svg: Str, map_svg: Str) {
   // Only pictures are removed, and not until all three new ones are on the disk.
   claim before io.Folder.remove(_, name, _) {
     (name == "plan.svg" or name == "key.svg" or name == "map.svg")
       and write_in_full(svg: plan_svg) returned _
       and write_in_full(svg: key_svg) returned _
       and write_in_full(svg: map_svg) returned _
+  }
+
+  // No picture is removed unread, or until the user has every other command that was read.
+  claim before io.Folder.remove(_, name, _) {
+    io.Folder.read_text(path: name) called and every io.Folder.read_text(_, _, _) returned svg {
+      if sheet.command_on(svg) is some(shown) { shown == command or is_told(shown) }
+    }
   }
 
   // No new picture takes its name until every old one is gone for good.
@@ -33,9 +45,15 @@ pub fn save_set(path: Path, plan_svg: Str, key_svg: Str, map_svg: Str) {
 
   // Two runs at once take turns.
   _lock = folder.lock()
+  replaced = other_commands(folder, command)
   with_draft(folder, "plan.svg", plan_svg, plan => {
     with_draft(folder, "key.svg", key_svg, key => {
       with_draft(folder, "map.svg", map_svg, map => {
+        // The old pictures may be the only record of a painted maze, so they stay if this fails.
+        for other in replaced {
+          tell(other) catch reason { fail io.error(path, reason) }
+        }
+
         // Three files can't be replaced in one step, so the old ones all go before a new one comes.
         folder.remove("plan.svg")
         folder.remove("key.svg")
@@ -49,6 +67,31 @@ pub fn save_set(path: Path, plan_svg: Str, key_svg: Str, map_svg: Str) {
 }
 
 spec fn is_removed(name: Str) -> Bool { io.Folder.remove(path: name, durable: true) returned _ }
+
+spec fn is_told(command: Str) -> Bool { Stderr.write(bytes: notice(command).bytes) returned :done }
+
+// Each command on the old pictures, once, apart from this one.
+fn other_commands(folder: io.Folder, command: Str) -> List<Text> {
+  var others = List<Text>()
+  for name in ["plan.svg", "key.svg", "map.svg"] {
+    svg = folder.read_text(name, max_sheet_bytes) catch e {
+      // A machine that's busy for now doesn't make the picture unreadable.
+      if e.reason.is_transient() { fail e }
+      continue
+    }
+
+    if sheet.command_on(svg) is some(shown) and shown != command { others.push_unique(shown) }
+  }
+
+  others
+}
+
+fn notice(command: Str) -> Text { "rabbit-jumps: replacing the sheets of: {command}\n" }
+
+// The log would cut a long command short, and wouldn't say if the line was lost.
+fn tell(command: Str) {
+  if Stderr.write(notice(command)) is :failed(reason) { fail reason }
+}
 
 // Writes a picture in full to a working file, which is removed unless `then` commits it. This
 // removes one that a killed run left, and fails if `name` is a link, a folder or a read-only file.

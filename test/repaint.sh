@@ -103,3 +103,7 @@ for name in plan key map; do
   [ "$command" = "$(python3 -c "import xml.etree.ElementTree as tree
 print(''.join(tree.parse('yard/$name.svg').findall('.//{*}text')[-1].itertext()))")" ]
 done
+
+# A later save gives that whole command.
+"$PROGRAM" --seed 1 --changes 2000 --out yard > out 2> error
+[ "$(cat error)" = "rabbit-jumps: replacing the sheets of: $command" ]
