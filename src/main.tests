@@ -422,6 +422,15 @@ test "a wrong --repaint is refused before any search" with scenarios {
   })
 }
 
+const keep_advice =
+  "Keep the limit as it is, since changing it can make another maze. Try another number or square."
+
+test "--help warns against changing a limit for a repaint" with scenarios {
+  with_tool(
+    () => expect run_command("--help").stdout.contains("changing one can make another maze")
+  )
+}
+
 test "a repaint that would spoil the maze says why, and leaves old pictures alone" with scenarios {
   with_tool(() => {
     expect run_command("{small_search} --out yard").exit_code == 0
@@ -435,8 +444,8 @@ test "a repaint that would spoil the maze says why, and leaves old pictures alon
       ("{small_search} --repaint D1=2", "two routes would tie for the shortest"),
       ("{small_search} --repaint E2=2", "it would have no dead end"),
       ("{limited} --repaint A1=2", "it would have no false trail for someone who works backward"),
-      ("{limited} --repaint C2=4", "its route wouldn't be within --jumps"),
-      ("{limited} --repaint D2=4", "a number would be above --longest"),
+      ("{limited} --repaint C2=4", "its route wouldn't be within --jumps. {keep_advice}"),
+      ("{limited} --repaint D2=4", "a number would be above --longest. {keep_advice}"),
     )
     stderr = "rabbit-jumps: --repaint would spoil the maze: {harm}\n"
     expect run_command("{arguments} --out yard") == CommandResult { exit_code: 1, stderr }
