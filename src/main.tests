@@ -431,6 +431,11 @@ test "--help warns against changing a limit for a repaint" with scenarios {
   )
 }
 
+test "a refusal says to keep the limit just when it names one" {
+  harm = "{harm_of(each(Flaw.all))}"
+  expect harm.ends_with(". {keep_advice}") == harm.contains("--")
+}
+
 test "a repaint that would spoil the maze says why, and leaves old pictures alone" with scenarios {
   with_tool(() => {
     expect run_command("{small_search} --out yard").exit_code == 0
