@@ -1,8 +1,7 @@
 # Notes
 
 ## Open questions
-1. Should `--repaint` ever hand out a grid that breaks a rule? Its ticket doesn't say, and about half of all repaints do break one, such as by tying two routes or cutting a square off. For now the rules win, and such a repaint is refused.
-2. In particular, may a repaint take away the last dead end of a maze that isn't for beginners? For now it may not, since the plan's advice and the map expect one.
+None.
 
 ## Rules that must always hold
 1. Every jump in the key goes in a straight line, and is exactly as long as its square says.
@@ -42,7 +41,9 @@
 - The command lists the limits that were given just before `--seed`, in the order `--jumps`, `--longest`, `--wander`. The range `5-5` is written `5`.
 - The command ends with each `--repaint` that was given, in reading order, even one that changes nothing.
 - A `--repaint` is written just as the plan would: `b4=3`, `B04=3` and `B4=03` are malformed.
-- A repainted maze keeps every rule and limit that any other maze does. Only the grid with all of its repaints is judged. If it breaks one, the command exits with 1, prints and saves nothing, and names one thing that's wrong, as in `rabbit-jumps: --repaint would spoil the maze: two routes would tie for the shortest`. A number above `--longest` is refused in that way too.
+- A repainted maze keeps every rule and limit that any other maze does. Only the grid with all of its repaints is judged. If it breaks one, the command exits with 1, prints and saves nothing, and names one thing that's wrong, as in `rabbit-jumps: --repaint would spoil the maze: two routes would tie for the shortest`. A number above `--longest` is refused in that way too, and so is taking the last dead end from a maze that isn't for beginners.
+- A refusal that names a limit goes on, on the same line: `. Keep the limit as it is, since changing it can make another maze. Try another number or square.`
+- A repaint that shortens the route, or leaves it alone, is accepted without comment.
 - If the command finds no maze without `--repaint`, it fails in the same way with it.
 - On a sheet, a command that is too long for one line wraps between options, and stays on the page.
 - Up to about 4 by 4 there are few good boards, so different seeds often give the same maze. They need no more variety.

@@ -64,7 +64,7 @@ It exits with 2, before any search, for a malformed value, a square that's off t
 - there would be no false trail from one of the ends;
 - it would break `--jumps`, `--longest` or `--wander`.
 
-Then try another number or square, or add a second repaint that mends the first. Don't loosen a limit to make room, since other limits can make another maze. A repaint that's accepted may shorten the route or leave it as it was, so look at the Route line.
+Then try another number or square, or add a second repaint that mends the first. Don't loosen a limit to make room, since other limits can make another maze. A refusal that names a limit says so too. A repaint that's accepted may shorten the route or leave it as it was, so look at the Route line.
 
 ## What's proved, and what's tested
 **Checked on every run.** The search isn't proved. Instead, every maze, repainted or not, is checked before anything is printed or drawn. It's proved that in a maze that passes the check (src/maze.stet):

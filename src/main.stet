@@ -32,6 +32,8 @@ claim before wording.summary(made, recipe) { repaint.apply(_, recipe.repaints) r
 // To give a painted maze a new answer, add --repaint to the command on its sheet, once for each
 // square. It makes the same maze and then changes those squares, as in --seed 1 --repaint B4=3.
 // That's refused if the maze would break a rule or a limit, such as by having two shortest routes.
+// Keep the limits as they are, since changing one can make another maze. Try another number or
+// square.
 data Options {
   out: cli.File?,               // also save plan.svg, key.svg and map.svg in this folder
   rows: Side = 6,               // how many squares down
@@ -81,6 +83,10 @@ fn nothing_found(limits: Limits) -> LogLine {
   }
 }
 
+// The search follows the limits, so with another it needn't find the maze that was painted.
+const keep_the_limit: LogLine =
+  "Keep the limit as it is, since changing it can make another maze. Try another number or square."
+
 table harm_of(flaw: Flaw) -> LogLine {
   :unreached_square    => "the carrot or another square couldn't be reached from the rabbit"
   :tied_routes         => "two routes would tie for the shortest"
@@ -89,9 +95,9 @@ table harm_of(flaw: Flaw) -> LogLine {
   :square_with_no_jump => "a square would have no jump"
   :no_forward_trail    => "it would have no false trail for the rabbit"
   :no_backward_trail   => "it would have no false trail for someone who works backward"
-  :wrong_jump_count    => "its route wouldn't be within --jumps"
-  :number_too_large    => "a number would be above --longest"
-  :wander_too_high     => "its wander would be above --wander"
+  :wrong_jump_count    => "its route wouldn't be within --jumps. {keep_the_limit}"
+  :number_too_large    => "a number would be above --longest. {keep_the_limit}"
+  :wander_too_high     => "its wander would be above --wander. {keep_the_limit}"
 }
 
 fn main() -> u8 {

@@ -89,6 +89,15 @@ refused 2 --repaint B4=3
 # This would tie two routes.
 refused 1 --seed 1 --repaint C2=1
 
+# Each of these would break a limit.
+advice='Keep the limit as it is, since changing it can make another maze. Try another number or square.'
+refused 1 --longest 3 --seed 1 --repaint B1=4
+grep -qF "a number would be above --longest. $advice" error
+refused 1 --jumps 14 --seed 1 --repaint B1=1
+grep -qF "its route wouldn't be within --jumps. $advice" error
+refused 1 --wander 300 --seed 1 --repaint B1=1
+grep -qF "its wander would be above --wander. $advice" error
+
 # The most repaints: all 99 squares of the largest grid, given the numbers of another seed's maze.
 largest='--rows 10 --columns 10 --changes 20000'
 "$PROGRAM" $largest --seed 2 > wanted
