@@ -138,6 +138,15 @@ fn extents_below_grid(svg: Str) -> List<Extent> {
   extents
 }
 
+// The width and height at which a picture is shown and printed, in 96ths of an inch.
+pub fn shown_size(svg: Str) -> (F64, F64) {
+  tag = svg.cut('>').0
+  (
+    attribute(tag, "width") else panic("a picture has no width"),
+    attribute(tag, "height") else panic("a picture has no height"),
+  )
+}
+
 // The lines of the last text on the page, which is the command.
 pub fn command_lines(svg: Str) -> List<Text> {
   pieces = svg.split_text("<text").list()

@@ -2,9 +2,10 @@ import ./key
 import ./maze { Level }
 import ./plan
 import ./reading {
-  command_lines, drawn_name, expect_clear_lines, labels, note_places, points_after, tiles,
+  command_lines, drawn_name, expect_clear_lines, labels, note_places, points_after, shown_size,
+  tiles,
 }
-import ./samples { board_of, longest_recipe, quick_maze, random_board, svg_of }
+import ./samples { board_of, longest_recipe, quick_maze, random_board, shapes, svg_of }
 import ./trap_map
 
 fn blank_sheet(grid: Grid, note_count: Size = 1) -> Text {
@@ -63,6 +64,33 @@ test "any command stays whole and on the page" (recipe: Recipe) { expect_whole_c
 test "the longest command stays whole and on the page" {
   grid = Grid { rows: 10, columns: each(3..=10) }
   expect_whole_command(longest_recipe(grid, each(0, grid.goal())))
+}
+
+// Browsers leave margins of up to half an inch. A4 is the narrower paper, and Letter the shorter.
+fn expect_one_page(svg: Str) {
+  (room_across, room_down) = ((8.27 - 1.0) * 96.0, (11.0 - 1.0) * 96.0)
+  (width, height) = shown_size(svg)
+  expect width <= room_across and height <= room_down
+
+  // It's shrunk evenly, to the nearest pixel, and hardly more than it has to be.
+  (full_width, full_height) = points_after(svg.cut_text("\" width=").0, "viewBox=\"0 0 ")[0]
+  expect (width - height * full_width / full_height).abs() <= 1.0
+    or (height - width * full_height / full_width).abs() <= 1.0
+  expect width > 0.98 * room_across or height > 0.98 * room_down
+}
+
+test "a sheet of any size fits one page, however much is written below its grid" {
+  grid = Grid { rows: each(3..=10), columns: each(3..=10) }
+  notes = List.filled(each(1, 20, 99), plain_note("A note"))
+  drawn = Sheet { title: "Title", subtitle: "", drawing: "", notes, note_width: each(200, 600) }
+  expect_one_page(drawn.svg(longest_recipe(grid, each(0, grid.goal()))))
+}
+
+test "the three sheets of a maze each fit one page" {
+  (made, recipe) = quick_maze(each(shapes), :standard)
+  for drawn in [plan.draw(made.board, made.level), key.draw(made), trap_map.draw(made)] {
+    expect_one_page(drawn.svg(recipe))
+  }
 }
 
 test "the command is read back from each sheet" {
