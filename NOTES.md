@@ -18,6 +18,7 @@ None.
 12. Each square that `--repaint` names has the number that was given, and every other square has the number that the same command gives it without `--repaint`.
 13. The printout and the three sheets all show the repainted grid.
 14. No save removes an unedited, readable sheet with another command before it has given the user that command, even if the save then fails.
+15. Every sheet prints whole on one upright Letter or A4 page, with default settings.
 
 ## Other rules
 - Jumps go along a row or a column. They are never diagonal, and never leave the grid or wrap around it.
@@ -46,6 +47,7 @@ None.
 - A repaint that shortens the route, or leaves it alone, is accepted without comment.
 - If the command finds no maze without `--repaint`, it fails in the same way with it.
 - On a sheet, a command that is too long for one line wraps between options, and stays on the page.
+- A sheet is shrunk evenly to fit 690 by 950 pixels, on screen too, which leaves margins of half an inch on either paper.
 - Up to about 4 by 4 there are few good boards, so different seeds often give the same maze. They need no more variety.
 - A beginner's map says that no square leads nowhere, and still shows the false trails.
 - On the map, the backward trail is numbered in the order that its solver finds it, but its arrows point the way that the rabbit jumps.

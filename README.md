@@ -14,6 +14,8 @@ It prints the grid, its route, its dead ends and the command that makes it again
 | key.svg | The shortest route, as numbered arcs and in words, and the Difficulty line |
 | map.svg | The squares that lead nowhere, and the most misleading trail in each direction, as numbered arcs and in words |
 
+Each picture is shrunk evenly to print on one upright Letter or A4 page, with a browser's default settings.
+
 | Option | Meaning |
 |-|-|
 | `--rows N`, `--columns N` | From 3 to 10, and 6 by default. 6 by 6 takes about a second, and 10 by 10 about six |
@@ -105,6 +107,7 @@ Then try another number or square, or add a second repaint that mends the first.
 - Each picture is saved under its own name, never through a link, and plan.svg shows no answer.
 - Any sheet's command is recognized, however long it is. A save gives each old command once and in order, and says nothing of other files.
 - A link, a folder, a read-only picture or a disk with no room for the new pictures leaves the folder as it was. A kill, a power cut or a failing disk leaves whole pictures of one maze, and the next save leaves no working file. Two runs into one folder leave the pictures of one maze.
+- Every sheet fits one page, inside margins of half an inch. slow/pages.py, which is run by hand, prints sheets from Chromium and counts their pages.
 - No line or badge covers an arrowhead, a label or the middle of a square's number. No arc lies wholly under another, and each number stands out from its square. The words below each grid, even the longest command, stay on the page and clear of each other, by an estimate of the font's widths.
 
 The rest of legibility is left to the eye. Where many jumps share a row or a column, mostly on the map of a large or narrow grid, arcs can run together for a stretch, and a badge can sit on two arcs or touch another badge. The words below the grid give the same jumps.

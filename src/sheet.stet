@@ -16,6 +16,10 @@ const margin = 72
 const heading_height = 154
 const min_text_width = 600
 
+// In pixels, this fits on upright Letter and A4, inside a browser's margins of up to half an inch.
+const max_shown_width = 690
+const max_shown_height = 950
+
 // The command's lines are this far apart, and each of its letters is allowed this much room.
 const command_line_height = 18
 const command_letter_width = 6.5
@@ -59,8 +63,9 @@ pub fn Sheet.svg(self, recipe: Recipe) -> Text {
   command = wrapped(wording.command(recipe), text_width)
   bottom = footer + (command.size - 1) * command_line_height
   (width, height) = (text_width + 2 * margin, heading_height + bottom + 30)
+  (shown_width, shown_height) = shrunk_to_fit(width, height)
   page: Html = """
-    <svg xmlns="http://www.w3.org/2000/svg" viewBox="0 0 {width} {height}" width="{width}" height="{height}" font-family="Helvetica, Arial, sans-serif" fill="{ink}">
+    <svg xmlns="http://www.w3.org/2000/svg" viewBox="0 0 {width} {height}" width="{shown_width}" height="{shown_height}" font-family="Helvetica, Arial, sans-serif" fill="{ink}">
     <title>{@title}</title>
     <rect width="{width}" height="{height}" fill="white"/>
     <g transform="translate({margin - left} {heading_height})">
@@ -74,6 +79,15 @@ pub fn Sheet.svg(self, recipe: Recipe) -> Text {
     </svg>
     """
   page.xml() + "\n"
+}
+
+// Every sheet is wider than the paper, so none is enlarged.
+fn shrunk_to_fit(width: Int, height: Int) -> (Int, Int) {
+  if height * max_shown_width <= max_shown_height * width {
+    (max_shown_width, (height * max_shown_width).ceil_div(width))
+  } else {
+    ((width * max_shown_height).ceil_div(height), max_shown_height)
+  }
 }
 
 // Breaks a command only before an option. A line keeps the space at its end, so that the lines
