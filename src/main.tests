@@ -295,6 +295,13 @@ test "a range that just reaches the jumps that are needed is searched" with scen
   })
 }
 
+test "--help gives the cure for a short route" with scenarios {
+  with_tool(() => {
+    cure = "rabbit-jumps --rows 10 --columns 10 --beginner --longest 3 --jumps 35-99"
+    expect run_command("--help").stdout.contains(cure)
+  })
+}
+
 test "a search that finds nothing within its limits says so, and leaves old pictures alone"
     with scenarios {
   with_tool(() => {
