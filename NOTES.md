@@ -31,7 +31,7 @@ None.
 - A false trail visits at least two squares off the route, however near they are to its wrong turn.
 - The search prefers a long route and early traps, but a maze that keeps the rules isn't refused for a short route or a weak trap.
 - The most misleading trail is the one with the best mix of depth and an early wrong turn. Depth counts only up to a limit that grows with the grid, and shuttling along one line adds none.
-- The search aims for a route of about two jumps for every five squares, and spends the other squares on traps. Under limits it aims as near to that as they allow.
+- The search aims for a route of about two jumps for every five squares, and spends the other squares on traps. Under limits it aims as near to that as they allow, but can fall far short.
 - If no board that it tries keeps every rule, the command fails, saves nothing, and leaves any pictures in the folder alone.
 - No 3 by 3 board keeps the rules for a beginner, so that is refused at once, whatever the seed and the changes: exit 2, nothing saved, and `rabbit-jumps: --beginner needs a grid larger than 3 by 3` on standard error.
 - A limit that's malformed, out of bounds or a backward range exits with 2, and names its option.

@@ -42,6 +42,10 @@ One surviving sheet is enough. **An edited sheet may not be recognized,** and is
 
     tmp/rabbit-jumps --beginner --jumps 5-7 --longest 3 --wander 100 --out tmp/nursery
 
+**A large beginner's maze with short jumps can get a short route.** `--rows 10 --columns 10 --beginner --longest 3` gets from 10 to 26 jumps on seeds 1 to 20. To cure that, ask for a long route with `--jumps`. This finds a maze for all twenty:
+
+    tmp/rabbit-jumps --rows 10 --columns 10 --beginner --longest 3 --jumps 35-99
+
 A maze's **wander** is the average number of jumps that a child takes from the rabbit to the carrot, choosing with equal chance among the jumps that each square allows. A child who lands on a dead end walks back to the rabbit and goes on. That landing counts as a jump, and the walk back doesn't. The average is worked out, not sampled, and is rounded to a whole number.
 
 The key gives the maze's own largest number and wander, and so does the printout if you gave a limit. Above a million it says "over 1000000".
@@ -99,9 +103,9 @@ Then try another number or square, or add a second repaint that mends the first.
 
 **Only tested,** mostly against a slow model of the game:
 - The check accepts just the boards that keep the rules, and the search's rating agrees with it.
-- The search finds a maze of the size that was asked for, with a long route and deep trails, and a seed repeats it. With no limits, every size and level that the options accept has a maze.
+- The search finds a maze of the size that was asked for, and a seed repeats it. With no limits, every size and level that the options accept has a maze, and a 6 by 6 has a long route and deep trails.
 - The wander, which is worked out in floating point, agrees with the exact fraction to 14 digits. The Difficulty line gives the wander and the largest number of the maze that it's shown with.
-- The limits on the command line are the ones that the check is given, and the printed command repeats them. Within them the route is still long and the traps deep. slow/seeds.sh, which is run by hand, times three sets of limits on twenty seeds.
+- The limits on the command line are the ones that the check is given, and the printed command repeats them. For one set of limits on a 6 by 6, the route is nearly as long as they allow and the traps are deep, but other limits can give a short route. slow/seeds.sh, which is run by hand, tries four sets of limits on twenty seeds, including the cure for a short route.
 - The printout and all three sheets show the repainted grid and its answers, and their command makes it again. A refused repaint says why, and leaves old pictures alone.
 - The printout and the pictures are faithful. The tests read them back: the numbers, labels, colors, arcs and badges, the plan's counts and advice, the key's instructions, and the map's trails and notes. The map's words and its arcs give the same two trails.
 - Each picture is saved under its own name, never through a link, and plan.svg shows no answer.

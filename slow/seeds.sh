@@ -16,3 +16,9 @@ done
 
 timeout 60 "$PROGRAM" --rows 10 --columns 10 --beginner --jumps 8-12 --longest 4 --wander 500 \
   --seed 1 > /dev/null
+
+# The cure for a short route, which README.md and --help give. The largest grid gets longer.
+for seed in $(seq 20); do
+  timeout 60 "$PROGRAM" --rows 10 --columns 10 --beginner --longest 3 --jumps 35-99 \
+    --seed "$seed" > /dev/null || { echo "failed: the cure, with --seed $seed"; exit 1; }
+done

@@ -29,6 +29,8 @@ claim before wording.summary(made, recipe) { repaint.apply(_, recipe.repaints) r
 // --jumps, --longest and --wander limit how hard it is, alone or together. A maze's wander is the
 // average number of jumps for a child who hops at random, and starts again from any dead end.
 // For small children, try: rabbit-jumps --beginner --jumps 5-7 --longest 3 --wander 100
+// A large beginner's maze with short jumps can get a short route. To cure that, ask for a long one:
+// rabbit-jumps --rows 10 --columns 10 --beginner --longest 3 --jumps 35-99
 // To give a painted maze a new answer, add --repaint to the command on its sheet, once for each
 // square. It makes the same maze and then changes those squares, as in --seed 1 --repaint B4=3.
 // That's refused if the maze would break a rule or a limit, such as by having two shortest routes.

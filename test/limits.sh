@@ -65,6 +65,10 @@ grep -Eq '^Route \((8|9|1[0-2]) jumps\)' out
 grep -Eqx 'Difficulty: numbers up to [2-4], about ([1-4]?[0-9]{1,2}|500) jumps at random' out
 grep -qF ">$(grep '^Difficulty' out)<" yard/key.svg
 
+# The cure for a short route. Without --jumps, this seed gets 10 jumps.
+"$PROGRAM" --rows 10 --columns 10 --beginner --longest 3 --jumps 35-99 --seed 15 > cured
+grep -q '^Route (35 jumps)' cured
+
 # A command that wraps on a sheet still reads as the whole command.
 for name in plan key map; do
   python3 -c "import xml.etree.ElementTree as tree
