@@ -288,6 +288,14 @@ test "--jumps that can't get down and across is refused at once" with scenarios 
   })
 }
 
+test "two jumps on a square grid are refused at once" with scenarios {
+  with_tool(() => {
+    stderr = "rabbit-jumps: --jumps is too low: this grid needs at least 3\n"
+    expect run_command("--jumps {each("2", "1-2", "1")} --seed 1 --changes 500")
+      == CommandResult { exit_code: 2, stderr }
+  })
+}
+
 test "a range that just reaches the jumps that are needed is searched" with scenarios {
   with_tool(() => {
     run = run_command("--rows 5 --columns 5 --jumps 1-4 --longest 2 --seed 1 --changes 4000")
