@@ -296,6 +296,22 @@ test "two jumps on a square grid are refused at once" with scenarios {
   })
 }
 
+test "the jumps that a grid is said to need are enough for a maze" with scenarios {
+  set_time_limit(120s)
+  with_tool(() => {
+    (rows, columns) = (each(3..=10), each(3..=10))
+
+    // On a large oblong, two jumps take a search of full length.
+    if rows != columns and rows * columns > 30 { return }
+    request = "--rows {rows} --columns {columns} --seed 1"
+    (_, some(figure)) = run_command("{request} --jumps 1").stderr.cut_text("needs at least ")
+      else panic("no figure was given")
+    expect [1000, 20_000].any(changes => {
+      run_command("{request} --jumps {figure.trim()} --changes {changes}").exit_code == 0
+    })
+  })
+}
+
 test "a range that just reaches the jumps that are needed is searched" with scenarios {
   with_tool(() => {
     run = run_command("--rows 5 --columns 5 --jumps 1-4 --longest 2 --seed 1 --changes 4000")
