@@ -35,7 +35,7 @@ None.
 - If no board that it tries keeps every rule, the command fails, saves nothing, and leaves any pictures in the folder alone.
 - No 3 by 3 board keeps the rules for a beginner, so that is refused at once, whatever the seed and the changes: exit 2, nothing saved, and `rabbit-jumps: --beginner needs a grid larger than 3 by 3` on standard error.
 - A limit that's malformed, out of bounds or a backward range exits with 2, and names its option.
-- If all of `--jumps` is below the jumps that it takes to get down and across, that is refused at once: exit 2, and `rabbit-jumps: --jumps is too low: this grid needs at least 6`, with the grid's own figure.
+- If all of `--jumps` is below the jumps that it takes to get down and across, that is refused at once: exit 2, and `rabbit-jumps: --jumps is too low: this grid needs at least 6`, with the grid's own figure. On a square grid the figure is never below 3, since a route of two jumps would leave no backward false trail.
 - Any other search with limits that finds nothing exits with 1, and says `rabbit-jumps: no maze was found within these limits. Loosen them, or try more --changes.` That includes limits that no maze could keep.
 - A wander is rounded before it's compared with `--wander` or with a million. An exact half may go either way.
 - The printout has the Difficulty line only if a limit was given. The key always has it, and the plan and the map never do.

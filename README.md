@@ -52,7 +52,7 @@ The key gives the maze's own largest number and wander, and so does the printout
 
     Difficulty: numbers up to 3, about 85 jumps at random
 
-You never get a near miss. If `--jumps` is too low to get down and across the grid, it exits with 2 at once and says how many are needed. If the search finds nothing, it exits with 1. The limits may be impossible, or so tight that it missed the few mazes that keep them, so loosen them or try more `--changes`.
+You never get a near miss. If `--jumps` is too low to get down and across the grid, it exits with 2 at once and says how many are needed. A square grid needs at least 3, since a route of two jumps would leave no backward false trail. If the search finds nothing, it exits with 1. The limits may be impossible, or so tight that it missed the few mazes that keep them, so loosen them or try more `--changes`.
 
 ## Repainting a square
 To give a painted maze a new answer, add `--repaint` to the command on its sheet. This turns a route of 14 jumps into one of 18:
@@ -86,7 +86,7 @@ Then try another number or square, or add a second repaint that mends the first.
 
 **Also proved:**
 - The jumps in those rules are just the moves that a child may make: along one row or column, exactly as far as the square says, never off the grid and never from the carrot (src/board.stet).
-- The program works out how many jumps it takes to get down and across, and no maze within `--longest` has a shorter route (src/limits.stet). That it refuses just the `--jumps` below that figure is only tested.
+- The program works out how many jumps it takes to get down and across, and no maze within `--longest` has a shorter route (src/limits.stet). That it refuses just the `--jumps` below that figure, or below 3 on a square grid, is only tested.
 - A repaint gives each named square its number, and leaves every other square as the search made it. The result keeps the same rules and limits as the original (src/repaint.stet). That the search makes the same maze with `--repaint` as without is only tested.
 - A repaint is refused if its square is off the grid, is the carrot's or is given twice, or if its number allows no jump (src/repaint.stet).
 - The repainted maze is the one that's handed to the printout and the pictures (src/main.stet).

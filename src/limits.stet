@@ -45,19 +45,24 @@ pub fn Limits.allows_wander(self, figure: Wander) -> Bool {
   figure is :about(jumps) and jumps <= most
 }
 
-// The jumps that it takes to get down and across, if each is as long as it may be.
+// No maze has fewer jumps. On a square grid, a route of two would leave no backward false trail.
 pub fn Limits.jumps_needed(self, grid: Grid) -> Size {
+  crossing = @jumps_to_cross(grid)
+  if grid.rows == grid.columns and crossing == 2 { 3 } else { crossing }
+}
+
+// The jumps that it takes to get down and across, if each is as long as it may be.
+pub fn Limits.jumps_to_cross(self, grid: Grid) -> Size {
   (grid.rows - 1).ceil_div(@largest_number()) + (grid.columns - 1).ceil_div(@largest_number())
 }
 
-// So refusing a lower --jumps never turns away a maze that exists.
 pub proof fn no_route_is_shorter(limits: Limits, board: Board, route: [Square]) {
   require is_walk(board, route, start, board.grid.goal())
   require if limits.longest is some(longest) {
     every number in board.numbers { number <= longest }
   }
 
-  claim route.size - 1 >= limits.jumps_needed(board.grid)
+  claim route.size - 1 >= limits.jumps_to_cross(board.grid)
 
   no_square_is_reached_sooner(board, limits.largest_number(), route, route.size - 1)
 }

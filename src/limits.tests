@@ -11,7 +11,7 @@ test "a range is read back from its text" (range: JumpRange) {
   expect JumpRange.read("{range}") == range
 }
 
-test "the jumps that are needed are those of a rabbit who may choose each length" {
+test "the jumps that are needed follow from those of a rabbit who may choose each length" {
   (grid, longest) = (Grid { rows: each(3..=10), columns: each(3..=10) }, each(2..=9))
   var row = 1, column = 1, jumps = 0
   while (row, column) != (grid.rows, grid.columns) {
@@ -24,5 +24,7 @@ test "the jumps that are needed are those of a rabbit who may choose each length
     jumps += 1
   }
 
+  expect Limits { longest }.jumps_to_cross(grid) == jumps
+  if jumps == 2 and grid.rows == grid.columns { jumps = 3 }
   expect Limits { longest }.jumps_needed(grid) == jumps
 }

@@ -276,8 +276,12 @@ test "--jumps that can't get down and across is refused at once" with scenarios 
   with_tool(() => {
     (limits, needed) = each(
       ("--jumps 3-5 --longest 2", 6),
-      ("--jumps 1", 2),
-      ("--jumps 1 --rows 3 --columns 3 --longest 9", 2),
+      ("--jumps 1", 3),
+      ("--jumps 1-2", 3),
+      ("--jumps 1 --rows 3 --columns 3 --longest 9", 3),
+      ("--jumps 2 --longest 5", 3),
+      ("--jumps 2 --longest 4", 4),
+      ("--jumps 1 --rows 5", 2),
       ("--jumps 3 --rows 10 --columns 4 --longest 3 --beginner", 4),
       ("--jumps 1-9 --rows 10 --columns 10 --longest 2", 10),
     )

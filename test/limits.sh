@@ -55,6 +55,21 @@ status=0
 [ ! -s out ]
 grep -q 'within these limits' error
 
+# A range that begins below the jumps that are needed keeps its maze.
+"$PROGRAM" --rows 4 --columns 4 --jumps 2-3 --seed 1 > out
+diff - out <<'END'
+    A  B  C  D
+ 1  3  2  3  1
+ 2  2  2  2  2
+ 3  3  1  1  1
+ 4  2  3  2  *
+
+Route (3 jumps): A1 D1 D2 D4
+Dead ends: C1 A2 C2 A4 C4
+Difficulty: numbers up to 3, about 12 jumps at random
+Made by: rabbit-jumps --rows 4 --columns 4 --jumps 2-3 --seed 1 --changes 200000
+END
+
 # A maze for small children, and the largest grid.
 "$PROGRAM" --beginner --jumps 5-7 --longest 3 --wander 100 --seed 1 > out
 grep -Eq '^Route \([5-7] jumps\)' out
