@@ -86,7 +86,7 @@ Then try another number or square, or add a second repaint that mends the first.
 
 **Also proved:**
 - The jumps in those rules are just the moves that a child may make: along one row or column, exactly as far as the square says, never off the grid and never from the carrot (src/board.stet).
-- The program works out how many jumps it takes to get down and across, and no maze within `--longest` has a shorter route (src/limits.stet). That it refuses just the `--jumps` below that figure, or below 3 on a square grid, is only tested.
+- The program works out how many jumps it takes to get down and across, and no maze within `--longest` has a shorter route (src/limits.stet). Nor has any maze on a square grid fewer than 3 jumps (src/fewest_jumps.stet). That it refuses just the `--jumps` below the figure that it gives is only tested. So is that the figure is enough, for square and small grids with no other limit and not for beginners.
 - A repaint gives each named square its number, and leaves every other square as the search made it. The result keeps the same rules and limits as the original (src/repaint.stet). That the search makes the same maze with `--repaint` as without is only tested.
 - A repaint is refused if its square is off the grid, is the carrot's or is given twice, or if its number allows no jump (src/repaint.stet).
 - The repainted maze is the one that's handed to the printout and the pictures (src/main.stet).
