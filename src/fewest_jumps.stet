@@ -3,7 +3,7 @@ import ./board { Board, Square, start }
 import ./limits
 import ./maze { Maze }
 import ./walks { Walk, is_walk }
-import ./wrong_turns { gains_nothing, is_false_trail, is_trail }
+import ./wrong_turns { gains_nothing, is_trail }
 
 pub proof fn no_maze_is_shorter(made: Maze) {
   claim made.route.size - 1 >= made.limits.jumps_needed(made.board.grid)
@@ -14,10 +14,7 @@ pub proof fn no_maze_is_shorter(made: Maze) {
     // gets from any of them to the start. Then no backward trail is false.
     (board, corner, way, trail) =
       (made.board, made.route[1], made.route.reversed(), made.traps.backward[0])
-    prove way == [board.grid.goal(), corner, start]
-    prove is_false_trail(board, :backward, way, trail)
     turn = trail.squares[1]
-    prove not way.has(turn) and board.is_jump(turn, trail.squares[0])
     prove walks.can_reach(board, start, turn)
     prove every walk: Walk { not is_walk(board, walk.squares, start, turn) } by {
       if is_walk(board, walk.squares, start, turn) {
@@ -59,12 +56,8 @@ proof fn retraced_misses_the_route(board: Board, corner: Square, walk: [Square],
   claim every square in back { square != corner and square != board.grid.goal() }
 
   if end != start {
-    corner_leads_only_to_the_ends(board, corner, end)
+    // The corner's number is a whole side, so it jumps only to the start and the goal.
+    prove not board.is_jump(corner, end)
     retraced_misses_the_route(board, corner, walk[..walk.size - 1], walk[walk.size - 2])
   }
-}
-
-proof fn corner_leads_only_to_the_ends(board: Board, corner: Square, to: Square) {
-  require is_halfway(board, corner), to != start, to != board.grid.goal()
-  claim not board.is_jump(corner, to) by { cases board.grid.columns }
 }
