@@ -92,7 +92,7 @@ Then try another number or square, or add a second repaint that mends the first.
 - The repainted maze is the one that's handed to the printout and the pictures (src/main.stet).
 - No file or folder is touched until a maze has been found and its repaints have been accepted (src/main.stet).
 - A run removes no old picture until all three new ones have been written and synced, and gives no new one its name until all three old ones are gone (src/saving.stet). What those steps leave on the disk is only tested.
-- A run removes no old picture until it has tried to read it, and has written to standard error every other command that it recognized (src/saving.stet). Recognizing a sheet's command is only tested.
+- A run removes no old picture until it has tried to read it, and has written a line to standard error for every other command that it recognized (src/saving.stet). Recognizing a sheet's command, and that the line gives it whole, are only tested.
 - In each direction, the false trail that's picked for the map has the highest score for being misleading, of those that were found (src/trap_map.stet). The score itself, and that no trail is missed, are only tested.
 
 **What those proofs all leave out:**
