@@ -139,6 +139,32 @@ test "a beginner's 3 by 3 is refused as a wrong option" with scenarios {
   })
 }
 
+test "of several refusals that apply, the first is reported" with scenarios {
+  with_tool(() => {
+    (arguments, exit_code, message) = each(
+      (
+        "--rows 3 --columns 3 --beginner --jumps 1 --repaint J9=1",
+        2,
+        "--beginner needs a grid larger than 3 by 3",
+      ),
+      ("--jumps 1 --repaint G1=1", 2, "--repaint needs the --seed of the maze that was painted"),
+      (
+        "--jumps 1 --seed 1 --repaint A10=1 --repaint J2=1",
+        2,
+        "--repaint J2=1: that square is off the grid",
+      ),
+      ("--rows 5 --jumps 1", 2, "--jumps is too low: this grid needs at least 2"),
+      (
+        "--rows 10 --columns 10 --seed 1 --changes 1 --repaint A1=1",
+        1,
+        "no maze was found. Try more --changes, or a larger grid.",
+      ),
+    )
+    expect run_command(arguments)
+      == CommandResult { exit_code, stderr: "rabbit-jumps: {message}\n" }
+  })
+}
+
 test "a number that is out of range is refused" with scenarios {
   with_tool(() => {
     arguments = each("--rows 2", "--columns 11", "--changes 0", "--seed -1", "--seed carrot")

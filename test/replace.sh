@@ -23,3 +23,42 @@ END
 python3 -c "open('yard/plan.svg', 'w').truncate(1 << 36)"
 "$PROGRAM" --rows 3 --columns 3 --seed 1 --out yard > out 2> error
 [ ! -s error ]
+
+# A refused repaint leaves a repainted maze's sheets, so the next save gives their command.
+"$PROGRAM" --seed 1 --repaint B2=3 --repaint A1=2 -o park > out
+diff - out <<'END'
+    A  B  C  D  E  F
+ 1  2  1  2  2  4  1
+ 2  4  3  3  1  4  5
+ 3  5  3  1  3  1  2
+ 4  4  4  1  2  4  2
+ 5  2  3  3  2  4  3
+ 6  4  4  4  1  2  *
+
+Route (5 jumps): A1 C1 C3 B3 B6 F6
+Dead ends: A2 C2 E2 F2 A4 E4 C5 F5 A6 C6 E6
+Made by: rabbit-jumps --rows 6 --columns 6 --seed 1 --changes 200000 --repaint A1=2 --repaint B2=3
+END
+
+status=0
+"$PROGRAM" --seed 1 --repaint C2=1 --out park > out 2> error || status=$?
+[ "$status" = 1 ]
+[ ! -s out ]
+diff - error <<'END'
+rabbit-jumps: --repaint would spoil the maze: two routes would tie for the shortest
+END
+
+"$PROGRAM" --rows 3 --columns 3 --seed 1 --repaint B1=2 --out park > out 2> error
+diff - out <<'END'
+    A  B  C
+ 1  1  2  1
+ 2  1  1  1
+ 3  2  2  *
+
+Route (3 jumps): A1 A2 A3 C3
+Dead ends: B1 B3
+Made by: rabbit-jumps --rows 3 --columns 3 --seed 1 --changes 200000 --repaint B1=2
+END
+diff - error <<'END'
+rabbit-jumps: replacing the sheets of: rabbit-jumps --rows 6 --columns 6 --seed 1 --changes 200000 --repaint A1=2 --repaint B2=3
+END
