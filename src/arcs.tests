@@ -3,8 +3,9 @@ import ./key
 import ./marks { covered_heads, covered_labels, covered_numbers, hidden_arcs }
 import ./maze { Level, Maze }
 import ./reading { between, expect_clear_lines, points_after }
+import ./recipe { Recipe }
 import ./samples { board_of, quick_maze, random_board, shapes, svg_of }
-import ./search { Recipe }
+import ./search
 import ./trap_map
 
 // The point at `t` on each arc, from the three points that are written in the picture.

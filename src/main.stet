@@ -6,9 +6,10 @@ import ./key
 import ./limits { JumpRange, Limits, Longest, MostWander, no_limits }
 import ./maze { Flaw, Maze }
 import ./plan
+import ./recipe { Recipe }
 import ./repaint { Repaint }
 import ./saving
-import ./search { Changes, Recipe }
+import ./search { Changes }
 import ./trap_map
 import ./wording
 
@@ -70,7 +71,7 @@ fn Options.recipe(self) -> Recipe {
 fn save_pictures(path: Path, made: Maze, recipe: Recipe) {
   saving.save_set(
     path,
-    command: wording.command(recipe),
+    command: recipe.command(),
     plan_svg: plan.draw(made.board, made.level).svg(recipe),
     key_svg: key.draw(made).svg(recipe),
     map_svg: trap_map.draw(made).svg(recipe),

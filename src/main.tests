@@ -106,7 +106,7 @@ test "the grid is 6 by 6, and gets 200000 changes, unless the options say otherw
     seed: 9,
   }.recipe()
 
-  expect wording.command(recipe) == "rabbit-jumps --rows 6 --columns 6 --seed 9 --changes 200000"
+  expect recipe.command() == "rabbit-jumps --rows 6 --columns 6 --seed 9 --changes 200000"
 }
 
 test "a search that finds nothing says so" with scenarios {
@@ -686,7 +686,7 @@ fn expect_notice_of(recipe: Recipe) {
   write_file("yard/plan.svg", plan.draw(random_board(recipe.grid, 1), recipe.level).svg(recipe))
   run = run_command("{new_maze} --out yard")
   expect run.exit_code == 0
-  expect run.stderr == "rabbit-jumps: replacing the sheets of: {wording.command(recipe)}\n"
+  expect run.stderr == "rabbit-jumps: replacing the sheets of: {recipe.command()}\n"
 }
 
 const old_mazes: List<Text> = [

@@ -4,8 +4,9 @@ import ./board { Board, Grid, Length, max_length }
 import ./limits { JumpRange, Limits }
 import ./maze { Level, Maze }
 import ./model { Model }
+import ./recipe { Recipe }
 import ./repaint { Repaint }
-import ./search { Recipe }
+import ./search
 import ./sheet { Sheet }
 
 // Reads rows of digits, such as "121 111 11*".

@@ -3,23 +3,11 @@
 import parallel
 import random
 import ./board { Board, Grid, Square, start }
-import ./limits { Limits, no_limits }
-import ./maze { Level, Maze }
+import ./maze { Maze }
 import ./rating { rate }
-import ./repaint { Repaint }
+import ./recipe { Recipe }
 
 pub type Changes = Int where it >= 1, "has to be at least 1"
-
-// The same recipe always makes the same maze.
-pub data Recipe {
-  grid: Grid,
-  level: Level,
-  limits: Limits = no_limits,
-  seed: u64,
-  changes: Changes,
-  // In reading order. The search doesn't look at these, so it finds the maze that was painted.
-  repaints: List<Repaint> = [],
-}
 
 // This many boards are tuned side by side, however many cores there are, and the best one is kept.
 const board_count = 4

@@ -1,5 +1,6 @@
 import ./board { Length }
-import ./limits { JumpRange }
+import ./limits { JumpRange, Limits }
+import ./maze { Level }
 import ./model { Model }
 import ./samples { model_of }
 

@@ -2,7 +2,7 @@
 // 100 units wide, and the grid's top left corner is at the origin.
 import markup
 import ./board { Board, Grid, Square, start }
-import ./search { Recipe }
+import ./recipe { Recipe, is_command }
 import ./wording
 
 const square_width = 100
@@ -60,7 +60,7 @@ pub fn Sheet.svg(self, recipe: Recipe) -> Text {
   }
 
   footer = next_line + 16
-  command = wrapped(wording.command(recipe), text_width)
+  command = wrapped(recipe.command(), text_width)
   bottom = footer + (command.size - 1) * command_line_height
   (width, height) = (text_width + 2 * margin, heading_height + bottom + 30)
   (shown_width, shown_height) = shrunk_to_fit(width, height)
@@ -115,7 +115,7 @@ pub fn command_on(svg: Str) -> Text? {
   for element in svg.split_text("<text") {
     (inside, some(_)) = element.cut_text("</text>") else continue
     words = without_tags("<text{inside}")
-    if wording.is_command(words) { return words }
+    if is_command(words) { return words }
   }
 
   none

@@ -54,7 +54,7 @@ test "the squares, labels and notes are on the page, and no note covers another"
 fn expect_whole_command(recipe: Recipe) {
   svg = plan.draw(random_board(recipe.grid, 1), recipe.level).svg(recipe)
   lines = command_lines(svg)
-  expect lines.join("") == wording.command(recipe)
+  expect lines.join("") == recipe.command()
   expect lines[1..].all(line => line.starts_with("--"))
   expect_clear_lines(svg)
 }
@@ -96,7 +96,7 @@ test "the three sheets of a maze each fit one page" {
 test "the command is read back from each sheet" {
   (made, recipe) = quick_maze(Grid { rows: 5, columns: 4 }, each(Level.all))
   for drawn in [plan.draw(made.board, made.level), key.draw(made), trap_map.draw(made)] {
-    expect command_on(drawn.svg(recipe)) == wording.command(recipe)
+    expect command_on(drawn.svg(recipe)) == recipe.command()
   }
 }
 

@@ -3,8 +3,9 @@ import ./maze { Level }
 import ./reading {
   drawn_arcs, drawn_model, drawn_name, expect_clear_lines, note_places, notes, tiles,
 }
+import ./recipe { Recipe }
 import ./samples { board_of, quick_maze, random_board, shapes, svg_of }
-import ./search { Recipe }
+import ./search
 
 test "the dark squares are just those that lead nowhere" {
   (made, recipe) = quick_maze(each(shapes), each(Level.all))

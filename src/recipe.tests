@@ -1,6 +1,6 @@
 test "any command that's written is recognized" (recipe: Recipe) {
   repaints = recipe.repaints.sorted_by(one => (one.row, one.column))
-  expect is_command(command(Recipe { ..recipe, repaints }))
+  expect is_command(Recipe { ..recipe, repaints }.command())
 }
 
 const usual = "rabbit-jumps --rows 6 --columns 6 --seed 1 --changes 200000"
