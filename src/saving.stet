@@ -2,7 +2,7 @@
 import file_changes { PendingFile, SaveOptions }
 import io
 import system
-import ./sheet
+import ./old_sheet
 
 // This is a hundred times the largest sheet, so that a stray file can't use up the memory.
 const max_sheet_bytes = 16_000_000
@@ -20,7 +20,7 @@ pub fn save_set(path: Path, command: Str, plan_svg: Str, key_svg: Str, map_svg: 
   // No picture is removed unread, or until the user has every other command that was read.
   claim before io.Folder.remove(_, name, _) {
     io.Folder.read_text(path: name) called and every io.Folder.read_text(_, _, _) returned svg {
-      if sheet.command_on(svg) is some(shown) { shown == command or is_told(shown) }
+      if old_sheet.command_on(svg) is some(shown) { shown == command or is_told(shown) }
     }
   }
 
@@ -80,7 +80,7 @@ fn other_commands(folder: io.Folder, command: Str) -> List<Text> {
       continue
     }
 
-    if sheet.command_on(svg) is some(shown) and shown != command { others.push_unique(shown) }
+    if old_sheet.command_on(svg) is some(shown) and shown != command { others.push_unique(shown) }
   }
 
   others

@@ -2,7 +2,7 @@
 // 100 units wide, and the grid's top left corner is at the origin.
 import markup
 import ./board { Board, Grid, Square, start }
-import ./recipe { Recipe, is_command }
+import ./recipe { Recipe }
 import ./wording
 
 const square_width = 100
@@ -109,19 +109,6 @@ fn wrapped(command: Str, width: Int) -> List<Text> {
 fn further_lines(lines: [Text], left: Int) -> List<Html> {
   lines.map(line => "<tspan x=\"{left}\" dy=\"{command_line_height}\">{line}</tspan>")
 }
-
-// The command at the foot of a saved sheet, on one line. Old sheets have to stay readable.
-pub fn command_on(svg: Str) -> Text? {
-  for element in svg.split_text("<text") {
-    (inside, some(_)) = element.cut_text("</text>") else continue
-    words = without_tags("<text{inside}")
-    if is_command(words) { return words }
-  }
-
-  none
-}
-
-fn without_tags(xml: Str) -> Text { xml.split('>').map(piece => piece.cut('<').0).join("") }
 
 fn placed(x: Int, y: Int, content: Html) -> Html {
   "<g transform=\"translate({x} {y})\">{content}</g>\n"
