@@ -5,7 +5,7 @@ import ./maze { Level, Maze }
 import ./reading { between, expect_clear_lines, points_after }
 import ./recipe { Recipe }
 import ./samples { board_of, quick_maze, random_board, shapes, svg_of }
-import ./search
+import ./search { Request }
 import ./trap_map
 
 // The point at `t` on each arc, from the three points that are written in the picture.
@@ -63,8 +63,8 @@ test "jumps between the same two squares keep clear of each other" {
 
 // The key and the map, if a short search finds a maze. Those are more crowded than a tuned one's.
 fn crowded_pictures(grid: Grid, level: Level, seed: u64) -> List<Text> {
-  recipe = Recipe { grid, level, seed, changes: 300 }
-  made = search.make_maze(recipe) else return []
+  recipe = Recipe(Request { grid, level, seed, changes: 300 })
+  made = search.make_maze(recipe.request) else return []
   [key.draw(made).svg(recipe), trap_map.draw(made).svg(recipe)]
 }
 

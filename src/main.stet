@@ -9,7 +9,7 @@ import ./plan
 import ./recipe { Recipe }
 import ./repaint { Repaint }
 import ./saving
-import ./search { Changes }
+import ./search { Changes, Request }
 import ./trap_map
 import ./wording
 
@@ -58,14 +58,15 @@ Options is cli.Cli {
 const picked_seed_count = 1_000_000
 
 fn Options.recipe(self) -> Recipe {
-  Recipe {
+  request = Request {
     grid: Grid { rows: @rows, columns: @columns },
     level: if @beginner { :beginner } else { :standard },
     limits: Limits { jumps: @jumps, longest: @longest, wander: @wander },
     seed: @seed else u64(Random.below(picked_seed_count)),
     changes: @changes,
-    repaints: @repaint.sorted_by(one => (one.row, one.column)),
   }
+
+  Recipe(request, @repaint)
 }
 
 fn save_pictures(path: Path, made: Maze, recipe: Recipe) {
@@ -116,19 +117,20 @@ fn main() -> u8 {
     return io.report(2, "rabbit-jumps: --repaint needs the --seed of the maze that was painted")
   }
 
-  repaint.check_fit(recipe.repaints, recipe.grid) catch misfit {
+  repaint.check_fit(recipe.repaints, recipe.request.grid) catch misfit {
     return io.report(
       2,
       "rabbit-jumps: --repaint {system.unquoted_line("{misfit.repaint}")}: {misfit.mistake.message}",
     )
   }
 
-  needed = recipe.limits.jumps_needed(recipe.grid)
+  needed = recipe.request.limits.jumps_needed(recipe.request.grid)
   if options.jumps is some(range) and range.most < needed {
     return io.report(2, "rabbit-jumps: --jumps is too low: this grid needs at least {needed}")
   }
 
-  found = search.make_maze(recipe) else return io.report(1, nothing_found(recipe.limits))
+  found =
+    search.make_maze(recipe.request) else return io.report(1, nothing_found(recipe.request.limits))
   made = repaint.apply(found, recipe.repaints) catch flaw {
     return io.report(1, "rabbit-jumps: --repaint would spoil the maze: {harm_of(flaw)}")
   }

@@ -671,10 +671,11 @@ test "a second run with no seed says how to make the first maze again" with scen
   })
 }
 
-test "a save gives the whole command of any sheet that it replaces" (recipe: Recipe)
-    with scenarios {
-  repaints = recipe.repaints.sorted_by(one => (one.row, one.column))
-  with_tool(() => expect_notice_of(Recipe { ..recipe, repaints }))
+test "a save gives the whole command of any sheet that it replaces" (
+  request: Request,
+  repaints: List<Repaint>,
+) with scenarios {
+  with_tool(() => expect_notice_of(Recipe(request, repaints)))
 }
 
 test "a save gives even the longest command whole" with scenarios {
@@ -683,7 +684,10 @@ test "a save gives even the longest command whole" with scenarios {
 }
 
 fn expect_notice_of(recipe: Recipe) {
-  write_file("yard/plan.svg", plan.draw(random_board(recipe.grid, 1), recipe.level).svg(recipe))
+  write_file(
+    "yard/plan.svg",
+    plan.draw(random_board(recipe.request.grid, 1), recipe.request.level).svg(recipe),
+  )
   run = run_command("{new_maze} --out yard")
   expect run.exit_code == 0
   expect run.stderr == "rabbit-jumps: replacing the sheets of: {recipe.command()}\n"

@@ -1,28 +1,24 @@
 // All that it takes to make a maze again, and how that is written and read as a command.
 import ./board { Grid, Side }
-import ./limits { JumpRange, Limits, Longest, MostWander, no_limits }
-import ./maze { Level }
+import ./limits { JumpRange, Limits, Longest, MostWander }
 import ./repaint { Repaint }
-import ./search { Changes }
+import ./search { Changes, Request }
 
-// The same recipe always makes the same maze.
-pub data Recipe {
-  grid: Grid,
-  level: Level,
-  limits: Limits = no_limits,
-  seed: u64,
-  changes: Changes,
-  // In reading order. The search doesn't look at these, so it finds the maze that was painted.
-  repaints: List<Repaint> = [],
+// The search sees only the request, so it finds the maze that was painted, whatever the repaints.
+pub type Recipe { pub readonly request: Request, pub readonly repaints: List<Repaint> }
+
+// This is the only way to make a recipe, so its repaints are always in reading order.
+pub fn Recipe.new(request: Request, repaints: [Repaint] = []) -> Recipe {
+  Recipe { request, repaints: repaints.sorted_by(one => (one.row, one.column)) }
 }
 
 // The command line that makes this maze again.
 pub fn Recipe.command(self) -> Text {
-  level = if @level is :beginner { " --beginner" } else { "" }
-  size = "--rows {@grid.rows} --columns {@grid.columns}"
-  limits = limit_options(@limits)
+  Request { grid, level, limits, seed, changes } = @request
+  size = "--rows {grid.rows} --columns {grid.columns}"
+  beginner = if level is :beginner { " --beginner" } else { "" }
   repaints = @repaints.map(repaint => " --repaint {repaint}").join("")
-  "rabbit-jumps {size}{level}{limits} --seed {@seed} --changes {@changes}{repaints}"
+  "rabbit-jumps {size}{beginner}{limit_options(limits)} --seed {seed} --changes {changes}{repaints}"
 }
 
 fn limit_options(limits: Limits) -> Text {
@@ -41,7 +37,7 @@ pub fn is_command(text: Str) -> Bool {
 // Passes over any word that it doesn't know.
 fn recipe_in(text: Str) -> Recipe? {
   words = text.words().list()
-  Recipe {
+  request = Request {
     grid: Grid {
       rows: try Side.of(try value_of("--rows", words).to_int()),
       columns: try Side.of(try value_of("--columns", words).to_int()),
@@ -54,8 +50,9 @@ fn recipe_in(text: Str) -> Recipe? {
     },
     seed: try value_of("--seed", words).to_u64(),
     changes: try Changes.of(try value_of("--changes", words).to_int()),
-    repaints: words.filter_map(word => Repaint.read(word)).sorted_by(one => (one.row, one.column)),
   }
+
+  Recipe(request, words.filter_map(word => Repaint.read(word)))
 }
 
 // This is empty if the option isn't there, or has no value.

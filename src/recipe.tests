@@ -1,6 +1,5 @@
-test "any command that's written is recognized" (recipe: Recipe) {
-  repaints = recipe.repaints.sorted_by(one => (one.row, one.column))
-  expect is_command(Recipe { ..recipe, repaints }.command())
+test "any command that's written is recognized" (request: Request, repaints: List<Repaint>) {
+  expect is_command(Recipe(request, repaints).command())
 }
 
 const usual = "rabbit-jumps --rows 6 --columns 6 --seed 1 --changes 200000"

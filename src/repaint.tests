@@ -115,7 +115,7 @@ test "repaints are judged together, and not one at a time" {
 test "every single repaint of a maze is refused, or gives true answers and clear pictures" {
   set_time_limit(120s)
   (original, recipe) = quick_maze(each(shapes), each(Level.all))
-  (grid, level) = (recipe.grid, recipe.level)
+  (grid, level) = (recipe.request.grid, recipe.request.level)
   var accepted_count = 0
   for square in 0..grid.goal() {
     for number in 1..=grid.longest_jump(square) {

@@ -6,7 +6,7 @@ import ./maze { Level, Maze }
 import ./model { Model }
 import ./recipe { Recipe }
 import ./repaint { Repaint }
-import ./search
+import ./search { Request }
 import ./sheet { Sheet }
 
 // Reads rows of digits, such as "121 111 11*".
@@ -32,27 +32,28 @@ pub const shapes = [
 ]
 
 pub fn quick_maze(grid: Grid, level: Level) -> (Maze, Recipe) {
-  recipe = Recipe { grid, level, seed: 5, changes: 4000 }
-  (search.make_maze(recipe) else panic("no maze was found"), recipe)
+  request = Request { grid, level, seed: 5, changes: 4000 }
+  (search.make_maze(request) else panic("no maze was found"), Recipe(request))
 }
 
 // Every option is as long as it can be.
 pub fn longest_recipe(grid: Grid, repaint_count: Size) -> Recipe {
-  Recipe {
+  request = Request {
     grid,
     level: :beginner,
     limits: Limits { jumps: JumpRange { fewest: 98, most: 99 }, longest: 9, wander: 1_000_000 },
     seed: u64.max_value(),
     changes: Int.max_value(),
-    repaints: List.filled_by(repaint_count, square => Repaint {
-      row: grid.row(square),
-      column: grid.column(square),
-      number: 1,
-    }),
   }
+
+  repaints = List.filled_by(repaint_count, square => {
+    Repaint { row: grid.row(square), column: grid.column(square), number: 1 }
+  })
+
+  Recipe(request, repaints)
 }
 
 // A picture of a board that no search made.
 pub fn svg_of(drawn: Sheet, grid: Grid) -> Text {
-  drawn.svg(Recipe { grid, level: :standard, seed: 0, changes: 1 })
+  drawn.svg(Recipe(Request { grid, level: :standard, seed: 0, changes: 1 }))
 }

@@ -1,23 +1,22 @@
 import ./board { Length }
-import ./limits { JumpRange, Limits }
-import ./maze { Level }
+import ./limits { JumpRange }
 import ./model { Model }
 import ./samples { model_of }
 
-fn expect_good_maze(recipe: Recipe) {
-  made = make_maze(recipe) else panic("no maze was found")
+fn expect_good_maze(request: Request) {
+  made = make_maze(request) else panic("no maze was found")
   model = model_of(made.board)
   route = made.route.map(square => Int(square))
-  expect made.board.grid == recipe.grid
+  expect made.board.grid == request.grid
   expect model.shortest_routes() == [route]
-  expect model.reached_from(0).size == recipe.grid.size()
-  expect model.dead_ends().is_empty() == (recipe.level is :beginner)
+  expect model.reached_from(0).size == request.grid.size()
+  expect model.dead_ends().is_empty() == (request.level is :beginner)
   expect model.false_trails(route, is_backward: false).size > 0
   expect model.false_trails(route, is_backward: true).size > 0
   for square in 0..model.goal() { expect model.landings(square).size > 0 }
-  if recipe.limits.jumps is some(range) { expect range.fewest <= route.size - 1 <= range.most }
-  if recipe.limits.wander is some(most) { expect model.wanders_at_most(most) }
-  if recipe.limits.longest is some(longest) {
+  if request.limits.jumps is some(range) { expect range.fewest <= route.size - 1 <= range.most }
+  if request.limits.wander is some(most) { expect model.wanders_at_most(most) }
+  if request.limits.longest is some(longest) {
     expect model.numbers.all(number => number <= longest)
   }
 }
@@ -30,7 +29,7 @@ test "the model accepts the mazes, whatever their shape" {
     Grid { rows: 5, columns: 7 },
     Grid { rows: 8, columns: 8 },
   )
-  expect_good_maze(Recipe { grid, level: each(Level.all), seed: each(1, 2), changes: 4000 })
+  expect_good_maze(Request { grid, level: each(Level.all), seed: each(1, 2), changes: 4000 })
 }
 
 test "the model accepts the mazes that are made within limits" {
@@ -44,11 +43,11 @@ test "the model accepts the mazes that are made within limits" {
     Limits { wander: 60 },
     Limits { jumps: JumpRange { fewest: 5, most: 7 }, longest: 3, wander: 200 },
   )
-  expect_good_maze(Recipe { grid, level: each(Level.all), limits, seed: 1, changes: 4000 })
+  expect_good_maze(Request { grid, level: each(Level.all), limits, seed: 1, changes: 4000 })
 }
 
 fn six_by_six(seed: u64, changes: Changes) -> Maze? {
-  make_maze(Recipe { grid: Grid { rows: 6, columns: 6 }, level: :standard, seed, changes })
+  make_maze(Request { grid: Grid { rows: 6, columns: 6 }, level: :standard, seed, changes })
 }
 
 test "tuning makes a long route, with a deep trap in the first half from each end" {
@@ -63,7 +62,7 @@ test "tuning makes a long route, with a deep trap in the first half from each en
 test "within limits, tuning still makes a long route and deep traps" {
   limits = Limits { jumps: JumpRange { fewest: 3, most: 10 }, longest: 4, wander: 5000 }
   grid = Grid { rows: 6, columns: 6 }
-  made = make_maze(Recipe { grid, level: :standard, limits, seed: each(1, 2, 3), changes: 20_000 })
+  made = make_maze(Request { grid, level: :standard, limits, seed: each(1, 2, 3), changes: 20_000 })
     else panic("no maze was found")
   expect made.jump_count() >= 9
   for is_backward in [false, true] {
@@ -89,7 +88,7 @@ test "no 3 by 3 board suits a beginner" {
 
 test "a large grid with short jumps still gets its dead ends" {
   (grid, limits) = (Grid { rows: 10, columns: 10 }, Limits { longest: 2 })
-  expect_good_maze(Recipe { grid, level: :standard, limits, seed: each(3, 4, 5), changes: 10_000 })
+  expect_good_maze(Request { grid, level: :standard, limits, seed: each(3, 4, 5), changes: 10_000 })
 }
 
 test "the planted squares are dead ends with a jump, at every size" {
@@ -99,8 +98,8 @@ test "the planted squares are dead ends with a jump, at every size" {
     for columns in 3..=10 {
       for longest in 2..=9 {
         grid = Grid { rows, columns }
-        recipe = Recipe { grid, level: :standard, limits: Limits { longest }, seed, changes: 1 }
-        planted = planted_dead_ends(recipe, edit rng).map(square => Int(square))
+        request = Request { grid, level: :standard, limits: Limits { longest }, seed, changes: 1 }
+        planted = planted_dead_ends(request, edit rng).map(square => Int(square))
         expect planted.is_empty() == (longest >= max(rows, columns) - 1)
         model = Model { columns, numbers: List.filled(grid.size(), longest) }
         for square in planted {

@@ -40,7 +40,7 @@ pub data Sheet {
 }
 
 pub fn Sheet.svg(self, recipe: Recipe) -> Text {
-  grid = recipe.grid
+  grid = recipe.request.grid
   text_width = max(grid.columns * square_width, min_text_width)
   left = (grid.columns * square_width - text_width) / 2
   notes_top = grid.rows * square_width + 40

@@ -51,7 +51,7 @@ test "the squares, labels and notes are on the page, and no note covers another"
 }
 
 fn expect_whole_command(recipe: Recipe) {
-  svg = plan.draw(random_board(recipe.grid, 1), recipe.level).svg(recipe)
+  svg = plan.draw(random_board(recipe.request.grid, 1), recipe.request.level).svg(recipe)
   lines = command_lines(svg)
   expect lines.join("") == recipe.command()
   expect lines[1..].all(line => line.starts_with("--"))

@@ -3,17 +3,16 @@ import ./maze { Level }
 import ./reading {
   drawn_arcs, drawn_model, drawn_name, expect_clear_lines, note_places, notes, tiles,
 }
-import ./recipe { Recipe }
 import ./samples { board_of, quick_maze, random_board, shapes, svg_of }
-import ./search
+import ./search { Request }
 
 test "the dark squares are just those that lead nowhere" {
   (made, recipe) = quick_maze(each(shapes), each(Level.all))
   svg = draw(made).svg(recipe)
   dead_ends = drawn_model(svg).dead_ends()
   for square, tile in tiles(svg) { expect (tile.fill == dead_end.fill) == dead_ends.has(square) }
-  expect svg.contains(match recipe.level {
-    :standard => "from {dead_ends.size} of the {recipe.grid.size()} squares"
+  expect svg.contains(match recipe.request.level {
+    :standard => "from {dead_ends.size} of the {recipe.request.grid.size()} squares"
     :beginner => "No square leads nowhere"
   })
 }
@@ -51,7 +50,7 @@ test "the notes explain the colors, and name the square where each drawn trail b
     (backward.color, "A false trail for someone who works backward, traced back from {origin}"),
   ]
   expect notes(svg).filter(note => note.color is not none).map(note => (note.color, note.words))
-    == if recipe.level is :beginner { wanted[1..] } else { wanted }
+    == if recipe.request.level is :beginner { wanted[1..] } else { wanted }
 }
 
 fn expect_loop(way: [Int], steps: [(Int, Int)]) {
@@ -85,7 +84,7 @@ fn listed_under(svg: Str, color: Str) -> Text {
 }
 
 test "the words and the arcs give the same two trails" (grid: Grid, level: Level, seed: u64) {
-  made = search.make_maze(Recipe { grid, level, seed, changes: 300 }) else return
+  made = search.make_maze(Request { grid, level, seed, changes: 300 }) else return
   expect_listed_trails(made)
 }
 
