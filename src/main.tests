@@ -20,6 +20,31 @@ fn names(model: Model, squares: [Int]) -> Text {
   squares.map(at => "{Char(u8(65 + at % model.columns))}{at / model.columns + 1}").join(" ")
 }
 
+// The options of the command that a run printed.
+fn printed_arguments(run: CommandResult) -> Str {
+  (_, some(arguments)) = run.stdout.cut_text("Made by: rabbit-jumps ") else panic("no command")
+  arguments.trim()
+}
+
+const picture_names = ["plan.svg", "key.svg", "map.svg"]
+
+fn picture(name: Str, folder: Str = "yard") -> Text {
+  read_file("{folder}/{name}") else panic("a picture is missing")
+}
+
+fn pictures(folder: Str = "yard") -> List<Text> { picture_names.map(name => picture(name, folder)) }
+
+fn yard_exists() -> Bool { main_host().run_function(() => io.exists("yard")) }
+fn saved_names() -> List<Text> { main_host().run_function(() => io.list_names("yard")) }
+
+// Each entry's name, kind, size, time and identity, and its text if it is a file.
+fn yard_contents() -> List<(Text, io.Stat, Text?)> {
+  main_host().run_function(() => io.Folder.open_to_read("yard").list()).map(entry => {
+    text = if entry.stat.kind is :file { read_file("yard/{entry.name}") } else { none }
+    (entry.name, entry.stat, text)
+  })
+}
+
 test "the printed answers are right for the printed grid" with scenarios {
   with_tool(() => {
     level = each("", " --beginner")
@@ -43,8 +68,7 @@ test "the printed answers are right for the printed grid" with scenarios {
 test "a run with no seed says how to repeat it" with scenarios {
   with_tool(() => {
     first = run_command("--changes 3000")
-    (_, some(arguments)) = first.stdout.cut_text("Made by: rabbit-jumps ") else panic("no recipe")
-    expect run_command(arguments.trim()) == first
+    expect run_command(printed_arguments(first)) == first
   })
 }
 
@@ -74,7 +98,7 @@ test "a command that was printed earlier still makes its maze" with scenarios {
   })
 }
 
-test "so does a command with limits" with scenarios {
+test "a command with limits that was printed earlier still makes its maze" with scenarios {
   with_tool(() => {
     stdout = """
           A  B  C  D  E  F
@@ -135,7 +159,7 @@ test "a beginner's 3 by 3 is refused as a wrong option" with scenarios {
     effort = each("--changes 500", "", "--seed 1 --changes 1000000000")
     expect run_command("--rows 3 --columns 3 --beginner {effort} --out yard")
       == CommandResult { exit_code: 2, stderr }
-    expect not main_host().run_function(() => io.exists("yard"))
+    expect not yard_exists()
   })
 }
 
@@ -173,20 +197,10 @@ test "a number that is out of range is refused" with scenarios {
   })
 }
 
-fn picture(name: Str, folder: Str = "yard") -> Text {
-  read_file("{folder}/{name}.svg") else panic("a picture is missing")
-}
-
-fn pictures(folder: Str = "yard") -> List<Text> {
-  ["plan", "key", "map"].map(name => picture(name, folder))
-}
-
-fn saved_names() -> List<Text> { main_host().run_function(() => io.list_names("yard")) }
-
 test "the pictures show the printed grid" with scenarios {
   with_tool(() => {
     run = run_command("--rows 5 --columns 4 --seed 3 --changes 2000 --out yard")
-    expect drawn_model(picture(each("plan", "key", "map"))) == read_printed_grid(run.stdout, 5)
+    expect drawn_model(picture(each(picture_names))) == read_printed_grid(run.stdout, 5)
   })
 }
 
@@ -196,7 +210,7 @@ test "each picture is saved under its own name, so the plan gives nothing away" 
     model = read_printed_grid(run_command("{command} --out yard").stdout, 5)
     [route] = model.shortest_routes() else panic("there should be one shortest route")
 
-    plan_svg = picture("plan")
+    plan_svg = picture("plan.svg")
     expect plan_svg.contains("<title>Rabbit Jumps by Number<")
     expect not plan_svg.contains("class=\"arc\"") and not plan_svg.contains("class=\"badge\"")
     painted = tiles(plan_svg)
@@ -204,9 +218,9 @@ test "each picture is saved under its own name, so the plan gives nothing away" 
       expect painted.all(other => (other.fill == tile.fill) == (other.number == tile.number))
     }
 
-    expect picture("key").contains("<title>The key<")
-    expect drawn_arcs(picture("key")).map(arc => arc.to) == route[1..]
-    expect picture("map").contains("<title>Dead ends and false trails<")
+    expect picture("key.svg").contains("<title>The key<")
+    expect drawn_arcs(picture("key.svg")).map(arc => arc.to) == route[1..]
+    expect picture("map.svg").contains("<title>Dead ends and false trails<")
     for svg in pictures() { expect svg.contains(">rabbit-jumps {command}</text>") }
   })
 }
@@ -227,7 +241,7 @@ test "the plan tells a child to start again, unless it is for beginners" with sc
     expect run_command("--rows 5 --columns 4{level} --seed 3 --changes 2000 --out yard").exit_code
       == 0
     advice = ">Going round in circles? Go back to the rabbit and start again.<"
-    expect picture("plan").contains(advice) == (level == "")
+    expect picture("plan.svg").contains(advice) == (level == "")
   })
 }
 
@@ -241,7 +255,7 @@ test "with any limit, the printout and the key say how hard the maze is" with sc
     [.., dead_ends, difficulty, made_by] = run.stdout.lines() else panic("nothing was printed")
     expect dead_ends.starts_with("Dead ends: ")
     expect read_printed_grid(run.stdout, 4).difficulty_lines().has(difficulty)
-    expect picture("key").contains(">{difficulty}</text>")
+    expect picture("key.svg").contains(">{difficulty}</text>")
     expect pictures().map(svg => svg.contains("Difficulty")) == [false, true, false]
 
     arguments = "--rows 4 --columns 5 {limits} --seed 7 --changes 2000"
@@ -294,15 +308,16 @@ test "a limit that is malformed or out of bounds is refused by name" with scenar
     )
     run = run_command("--out yard {limit}")
     expect run.exit_code == 2 and run.stdout == "" and run.stderr.contains(limit.cut(' ').0)
-    expect not main_host().run_function(() => io.exists("yard"))
+    expect not yard_exists()
   })
 }
 
-test "--jumps that can't get down and across is refused at once" with scenarios {
+test "--jumps below what the grid needs is refused at once" with scenarios {
   with_tool(() => {
     (limits, needed) = each(
       ("--jumps 3-5 --longest 2", 6),
       ("--jumps 1", 3),
+      ("--jumps 2", 3),
       ("--jumps 1-2", 3),
       ("--jumps 1 --rows 3 --columns 3 --longest 9", 3),
       ("--jumps 2 --longest 5", 3),
@@ -312,17 +327,9 @@ test "--jumps that can't get down and across is refused at once" with scenarios 
       ("--jumps 1-9 --rows 10 --columns 10 --longest 2", 10),
     )
     stderr = "rabbit-jumps: --jumps is too low: this grid needs at least {needed}\n"
-    expect run_command("{limits} --changes 1000000000 --out yard")
-      == CommandResult { exit_code: 2, stderr }
-    expect not main_host().run_function(() => io.exists("yard"))
-  })
-}
-
-test "two jumps on a square grid are refused at once" with scenarios {
-  with_tool(() => {
-    stderr = "rabbit-jumps: --jumps is too low: this grid needs at least 3\n"
-    expect run_command("--jumps {each("2", "1-2", "1")} --seed 1 --changes 500")
-      == CommandResult { exit_code: 2, stderr }
+    others = each("--changes 1000000000 --out yard", "--seed 1 --changes 500")
+    expect run_command("{limits} {others}") == CommandResult { exit_code: 2, stderr }
+    expect not yard_exists()
   })
 }
 
@@ -374,7 +381,7 @@ test "a search that finds nothing makes no folder, and leaves old pictures alone
   with_tool(() => {
     hopeless = each("--rows 3 --columns 4 --beginner --seed 1 --changes 1", "--seed 1 --changes 1")
     expect run_command("{hopeless} --out yard").exit_code == 1
-    expect not main_host().run_function(() => io.exists("yard"))
+    expect not yard_exists()
 
     expect run_command("--rows 4 --columns 4 --seed 3 --changes 500 --out yard").exit_code == 0
     before = pictures()
@@ -398,7 +405,7 @@ test "a run replaces the three pictures, and nothing else in the folder" with sc
 
 test "a picture isn't saved through a link, over a file of another name" with scenarios {
   with_tool(() => {
-    link: Path = "yard/{each("plan", "key", "map")}.svg"
+    link: Path = "yard/{each(picture_names)}"
     write_file("yard/approved.svg", "old")
     main_host().run_function(() => file_details.make_symlink("approved.svg", link))
     run = run_command("--rows 4 --columns 4 --seed 3 --changes 500 --out yard")
@@ -417,7 +424,7 @@ test "a key that is a link doesn't leave a new plan beside the old key" with sce
     })
 
     expect run_command("--seed 2 --changes 500 --out yard").exit_code == 3
-    expect ["plan", "copy", "map"].map(name => picture(name)) == before
+    expect ["plan.svg", "copy.svg", "map.svg"].map(name => picture(name)) == before
   })
 }
 
@@ -435,9 +442,9 @@ test "the printout and the sheets describe the repainted grid" with scenarios {
     expect lines[6] == "Route ({route.size - 1} jumps): {names(model, route)}"
     expect lines[7] == "Dead ends: {names(model, model.dead_ends())}"
     expect model.difficulty_lines().has(lines[8]) == arguments.contains("--longest")
-    expect drawn_arcs(picture("key")).map(arc => arc.to) == route[1..]
-    expect model.difficulty_lines().any(line => picture("key").contains(">{line}</text>"))
-    expect picture("map").contains("from {model.dead_ends().size} of the 20 squares")
+    expect drawn_arcs(picture("key.svg")).map(arc => arc.to) == route[1..]
+    expect model.difficulty_lines().any(line => picture("key.svg").contains(">{line}</text>"))
+    expect picture("map.svg").contains("from {model.dead_ends().size} of the 20 squares")
 
     repeated = "{arguments} --repaint C1=2 --repaint A3=1"
     expect lines.last() == "Made by: rabbit-jumps {repeated}"
@@ -479,7 +486,7 @@ test "a wrong --repaint is refused before any search" with scenarios {
     run = run_command("--changes 1000000000 --out yard {arguments}")
     expect run.exit_code == 2 and run.stdout == ""
     expect run.stderr.contains("--repaint") and run.stderr.contains(reason)
-    expect not main_host().run_function(() => io.exists("yard"))
+    expect not yard_exists()
   })
 }
 
@@ -519,7 +526,6 @@ test "a repaint that would spoil the maze says why, and leaves old pictures alon
   })
 }
 
-const picture_names = ["plan.svg", "key.svg", "map.svg"]
 const new_maze = "--rows 3 --columns 4 --changes 200 --seed 2"
 
 // Leaves an old maze and a file of the user's in yard, and the new maze in fresh.
@@ -527,14 +533,6 @@ fn set_up_yard() {
   expect run_command("--rows 3 --columns 4 --changes 200 --seed 1 --out yard").exit_code == 0
   expect run_command("{new_maze} --out fresh").exit_code == 0
   write_file("yard/quote.txt", "keep")
-}
-
-// Each entry's name, kind, size, time and identity, and its text if it is a file.
-fn yard_contents() -> List<(Text, io.Stat, Text?)> {
-  main_host().run_function(() => io.Folder.open_to_read("yard").list()).map(entry => {
-    text = if entry.stat.kind is :file { read_file("yard/{entry.name}") } else { none }
-    (entry.name, entry.stat, text)
-  })
 }
 
 fn expect_harmless_failure(culprit: Str) {
@@ -664,10 +662,9 @@ test "a second run with no seed says how to make the first maze again" with scen
   with_tool(() => {
     request = "--rows 5 --columns 5 --beginner --changes 2000 --out nursery"
     first = run_command(request)
-    (_, some(arguments)) = first.stdout.cut_text("Made by: rabbit-jumps ") else panic("no recipe")
     second = run_command(request)
-    expect second.exit_code == 0 and second.stderr == notice(arguments.trim())
-    expect run_command(arguments.trim()) == first
+    expect second.exit_code == 0 and second.stderr == notice(printed_arguments(first))
+    expect run_command(printed_arguments(first)) == first
   })
 }
 
@@ -684,13 +681,11 @@ test "a save gives even the longest command whole" with scenarios {
 }
 
 fn expect_notice_of(recipe: Recipe) {
-  write_file(
-    "yard/plan.svg",
-    plan.draw(random_board(recipe.request.grid, 1), recipe.request.level).svg(recipe),
-  )
+  drawn = plan.draw(random_board(recipe.request.grid, 1), recipe.request.level)
+  write_file("yard/plan.svg", drawn.svg(recipe))
   run = run_command("{new_maze} --out yard")
   expect run.exit_code == 0
-  expect run.stderr == "rabbit-jumps: replacing the sheets of: {recipe.command()}\n"
+  expect run.stderr == notice(recipe.command().trim_prefix("rabbit-jumps "))
 }
 
 const old_mazes: List<Text> = [
@@ -702,7 +697,7 @@ const old_mazes: List<Text> = [
 // Puts the sheet of this name and command in yard.
 fn leave_sheet(name: Str, arguments: Str) {
   expect run_command("{arguments} --out spare").exit_code == 0
-  write_file("yard/{name}", read_file("spare/{name}") else panic("a picture is missing"))
+  write_file("yard/{name}", picture(name, "spare"))
 }
 
 test "a save gives each other command once, in the order plan, key, map" with scenarios {
@@ -751,7 +746,7 @@ test "a save says nothing of a file that can't be read, or shows no command" wit
   with_tool(() => {
     leave_sheet("key.svg", old_mazes[0])
     leave_sheet("plan.svg", old_mazes[1])
-    svg = picture("plan")
+    svg = picture("plan.svg")
     match each(0..5) {
       0 => main_host().run_function(() => file_details.chmod("yard/plan.svg", 0o200))
       1 => write_file("yard/plan.svg", "")
@@ -772,7 +767,7 @@ test "of two runs at once, the later gives the command of the earlier" with scen
       tasks.map(old_mazes[..2], arguments => run_command("{arguments} --out yard"))
     })
 
-    later = if picture("plan").contains(old_mazes[0]) { 0 } else { 1 }
+    later = if picture("plan.svg").contains(old_mazes[0]) { 0 } else { 1 }
     expect runs[1 - later].stderr == notice(old_mazes[2])
     expect runs[later].stderr == notice(old_mazes[1 - later])
   })
