@@ -1,49 +1,15 @@
 // These tests run the real main on a simulated machine.
 import file_details
 import tasks
-import server/scenarios {
-  CommandResult, check_concurrent, main_host, read_file, read_file_bytes, run_command, write_file,
-}
-import ./model { Model }
+import server/scenarios { CommandResult, main_host, read_file, run_command, write_file }
 import ./reading { command_lines, drawn_arcs, drawn_model, tiles }
+import ./runs {
+  names, new_maze, picture, picture_names, pictures, printed_arguments, read_printed_grid,
+  saved_names, set_up_yard, small_search, yard_contents, yard_exists,
+}
 import ./samples { longest_recipe, random_board }
 
-fn with_tool(scene: fn()) { scenarios.run(main, autostart: false, scene) }
-
-fn read_printed_grid(output: Str, rows: Size) -> Model {
-  cells = output.lines()[1..=rows].flat_map(line => line[2..].words().map(cell => "{cell}"))
-  numbers = cells.filter_map(cell => cell.replace("*", "0").to_int())
-  Model { columns: cells.size / rows, numbers }
-}
-
-fn names(model: Model, squares: [Int]) -> Text {
-  squares.map(at => "{Char(u8(65 + at % model.columns))}{at / model.columns + 1}").join(" ")
-}
-
-// The options of the command that a run printed.
-fn printed_arguments(run: CommandResult) -> Str {
-  (_, some(arguments)) = run.stdout.cut_text("Made by: rabbit-jumps ") else panic("no command")
-  arguments.trim()
-}
-
-const picture_names = ["plan.svg", "key.svg", "map.svg"]
-
-fn picture(name: Str, folder: Str = "yard") -> Text {
-  read_file("{folder}/{name}") else panic("a picture is missing")
-}
-
-fn pictures(folder: Str = "yard") -> List<Text> { picture_names.map(name => picture(name, folder)) }
-
-fn yard_exists() -> Bool { main_host().run_function(() => io.exists("yard")) }
-fn saved_names() -> List<Text> { main_host().run_function(() => io.list_names("yard")) }
-
-// Each entry's name, kind, size, time and identity, and its text if it is a file.
-fn yard_contents() -> List<(Text, io.Stat, Text?)> {
-  main_host().run_function(() => io.Folder.open_to_read("yard").list()).map(entry => {
-    text = if entry.stat.kind is :file { read_file("yard/{entry.name}") } else { none }
-    (entry.name, entry.stat, text)
-  })
-}
+pub fn with_tool(scene: fn()) { scenarios.run(main, autostart: false, scene) }
 
 test "the printed answers are right for the printed grid" with scenarios {
   with_tool(() => {
@@ -245,8 +211,6 @@ test "the plan tells a child to start again, unless it is for beginners" with sc
   })
 }
 
-const small_search = "--rows 4 --columns 5 --seed 7 --changes 2000"
-
 test "with any limit, the printout and the key say how hard the maze is" with scenarios {
   with_tool(() => {
     limits =
@@ -391,43 +355,6 @@ test "a search that finds nothing makes no folder, and leaves old pictures alone
   })
 }
 
-test "a run replaces the three pictures, and nothing else in the folder" with scenarios {
-  with_tool(() => {
-    arguments = "--rows 4 --columns 4 --seed 3 --changes 500"
-    expect run_command("{arguments} --out fresh") == run_command(arguments)
-    for name in ["plan.svg", "key.svg", "map.svg", "site.svg"] { write_file("yard/{name}", "old") }
-    expect run_command("{arguments} --out yard").exit_code == 0
-    expect pictures() == pictures("fresh")
-    expect read_file("yard/site.svg") == "old"
-    expect saved_names() == ["key.svg", "map.svg", "plan.svg", "site.svg"]
-  })
-}
-
-test "a picture isn't saved through a link, over a file of another name" with scenarios {
-  with_tool(() => {
-    link: Path = "yard/{each(picture_names)}"
-    write_file("yard/approved.svg", "old")
-    main_host().run_function(() => file_details.make_symlink("approved.svg", link))
-    run = run_command("--rows 4 --columns 4 --seed 3 --changes 500 --out yard")
-    expect read_file("yard/approved.svg") == "old"
-    expect run.exit_code == 3 and run.stdout == "" and run.stderr.contains("symbolic link")
-  })
-}
-
-test "a key that is a link doesn't leave a new plan beside the old key" with scenarios {
-  with_tool(() => {
-    expect run_command("--seed 1 --changes 500 --out yard").exit_code == 0
-    before = pictures()
-    main_host().run_function(() => {
-      io.rename("yard/key.svg", "yard/copy.svg")
-      file_details.make_symlink("copy.svg", "yard/key.svg")
-    })
-
-    expect run_command("--seed 2 --changes 500 --out yard").exit_code == 3
-    expect ["plan.svg", "copy.svg", "map.svg"].map(name => picture(name)) == before
-  })
-}
-
 test "the printout and the sheets describe the repainted grid" with scenarios {
   with_tool(() => {
     arguments = "--rows 4 --columns 5{each("", " --longest 4")} --seed 7 --changes 2000"
@@ -524,134 +451,6 @@ test "a repaint that would spoil the maze says why, and leaves old pictures alon
     expect run_command("{arguments} --out yard") == CommandResult { exit_code: 1, stderr }
     expect yard_contents() == before
   })
-}
-
-const new_maze = "--rows 3 --columns 4 --changes 200 --seed 2"
-
-// Leaves an old maze and a file of the user's in yard, and the new maze in fresh.
-fn set_up_yard() {
-  expect run_command("--rows 3 --columns 4 --changes 200 --seed 1 --out yard").exit_code == 0
-  expect run_command("{new_maze} --out fresh").exit_code == 0
-  write_file("yard/quote.txt", "keep")
-}
-
-fn expect_harmless_failure(culprit: Str) {
-  before = yard_contents()
-  run = run_command("{new_maze} --out yard")
-  expect run.exit_code == 3 and run.stdout == "" and run.stderr.contains("yard/{culprit}")
-  expect not run.stderr.contains("replacing")
-  expect yard_contents() == before
-}
-
-type Obstacle = link | broken_link | empty_folder | full_folder | read_only_file
-
-test "a name that can't be saved under leaves the folder as it was" with scenarios {
-  with_tool(() => {
-    set_up_yard()
-    (name, obstacle) = (each(picture_names), each(Obstacle.all))
-    path: Path = "yard/{name}"
-    main_host().run_function(() => {
-      io.remove(path)
-      match obstacle {
-        :link => file_details.make_symlink("quote.txt", path)
-        :broken_link => file_details.make_symlink("nowhere", path)
-        :empty_folder => io.make_folders(path)
-        :full_folder => {
-          io.make_folders(path)
-          io.save("{path}/keep.txt", "keep")
-        }
-        :read_only_file => {
-          io.save(path, "approved")
-          file_details.chmod(path, 0o444)
-        }
-      }
-    })
-
-    expect_harmless_failure(name)
-  })
-}
-
-test "a disk that fills up during any picture leaves the folder as it was" with scenarios {
-  with_tool(() => {
-    set_up_yard()
-    sizes = pictures("fresh").map(svg => svg.size)
-    index = each(0..3)
-    room = sizes[..index].sum() + each(0, sizes[index] / 2, sizes[index] - 1)
-    main_host().edit_disk(disk => disk.free_bytes = room)
-    expect_harmless_failure(picture_names[index])
-  })
-}
-
-// Some disks only say that they are full when a file is synced.
-test "a picture that can't be synced leaves the folder as it was" with scenarios {
-  with_tool(() => {
-    set_up_yard()
-    index = each(0..3)
-
-    // The first sync is for the folder's own name.
-    main_host().set_disk_fault(:error_after(1 + index))
-    expect_harmless_failure(picture_names[index])
-  })
-}
-
-test "however a save ends, it leaves whole pictures of one maze, and the next one tidies up"
-    with scenarios {
-  with_tool(() => {
-    set_up_yard()
-    (before, wanted) = (pictures(), pictures("fresh"))
-
-    run = simulate(() => run_command("{new_maze} --out yard"))
-    expect has_only(before) or has_only(wanted)
-    if run.exit_code == 3 { expect run.stdout == "" and run.stderr.contains("yard") }
-    if run.exit_code != 0 { expect run_command("{new_maze} --out yard").exit_code == 0 }
-
-    expect pictures() == wanted and read_file("yard/quote.txt") == "keep"
-    expect saved_names() == ["key.svg", "map.svg", "plan.svg", "quote.txt"]
-  })
-}
-
-test "a save that succeeds removes the working files of earlier runs, and no others"
-    with scenarios {
-  with_tool(() => {
-    set_up_yard()
-    for name in [".plan.svg.new", ".plan.svg.mine.saving~", "key.svg~", "map.svg.tmp"] {
-      write_file("yard/{name}", "keep")
-    }
-
-    wanted = saved_names()
-
-    // These are the names that a killed run leaves.
-    for name in [".plan.svg.4abaf57633c35eca.saving~", ".key.svg.f47024bf33abc614.saving~"] {
-      write_file("yard/{name}", "<svg")
-    }
-
-    run = simulate(() => run_command("{new_maze} --out yard"))
-    if run.exit_code != 0 { expect run_command("{new_maze} --out yard").exit_code == 0 }
-    expect saved_names() == wanted
-  })
-}
-
-// Whether each picture in yard is either missing, or the one from this set.
-fn has_only(set: [Text]) -> Bool {
-  for i, name in picture_names {
-    if read_file_bytes("yard/{name}") is some(found) and found != set[i].bytes { return false }
-  }
-
-  true
-}
-
-test "pictures that can't be saved are reported" with scenarios {
-  with_tool(() => {
-    write_file("yard", "not a folder")
-    run = run_command("--rows 4 --columns 4 --seed 3 --changes 2000 --out yard")
-    expect run.exit_code == 3 and run.stdout == "" and run.stderr.contains("yard")
-    expect read_file("yard") == "not a folder"
-  })
-}
-
-test "two runs into one folder leave the pictures of one maze" with scenarios {
-  arguments = "--rows 4 --columns 4 --changes 500 --out yard"
-  with_tool(() => check_concurrent("{arguments} --seed 1", "{arguments} --seed 2"))
 }
 
 fn notice(arguments: Str) -> Text {
