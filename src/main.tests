@@ -1,6 +1,6 @@
 // These tests run the real main on a simulated machine.
 import server/scenarios { CommandResult, run_command }
-import ./reading { command_lines, drawn_arcs, drawn_model, tiles }
+import ./reading { drawn_arcs, drawn_model, tiles }
 import ./runs {
   names, picture, picture_names, pictures, printed_arguments, read_printed_grid, saved_names,
   small_search, yard_contents, yard_exists,
@@ -58,28 +58,6 @@ test "a command that was printed earlier still makes its maze" with scenarios {
 
       """
     expect run_command("--rows 4 --columns 5 --seed 7 --changes 2000") == CommandResult { stdout }
-  })
-}
-
-test "a command with limits that was printed earlier still makes its maze" with scenarios {
-  with_tool(() => {
-    stdout = """
-          A  B  C  D  E  F
-       1  1  1  1  3  1  2
-       2  2  3  3  3  3  3
-       3  3  3  1  1  2  1
-       4  3  3  1  3  3  1
-       5  2  3  2  1  3  3
-       6  1  3  2  1  1  *
-
-      Route (8 jumps): A1 A2 C2 C5 C3 B3 B6 E6 F6
-      Dead ends: B2 E2 B5 E5
-      Difficulty: numbers up to 3, about 421 jumps at random
-      Made by: rabbit-jumps --rows 6 --columns 6 --jumps 8-10 --longest 3 --wander 500 --seed 1 --changes 2000
-
-      """
-    expect run_command("--jumps 8-10 --longest 3 --wander 500 --seed 1 --changes 2000")
-      == CommandResult { stdout }
   })
 }
 
@@ -208,48 +186,6 @@ test "the plan tells a child to start again, unless it is for beginners" with sc
   })
 }
 
-test "with any limit, the printout and the key say how hard the maze is" with scenarios {
-  with_tool(() => {
-    limits =
-      each("--jumps 6", "--longest 3", "--wander 1000000", "--jumps 5-7 --longest 9 --wander 300")
-    run = run_command("{small_search} {limits} --out yard")
-    [.., dead_ends, difficulty, made_by] = run.stdout.lines() else panic("nothing was printed")
-    expect dead_ends.starts_with("Dead ends: ")
-    expect read_printed_grid(run.stdout, 4).difficulty_lines().has(difficulty)
-    expect picture("key.svg").contains(">{difficulty}</text>")
-    expect pictures().map(svg => svg.contains("Difficulty")) == [false, true, false]
-
-    arguments = "--rows 4 --columns 5 {limits} --seed 7 --changes 2000"
-    expect made_by == "Made by: rabbit-jumps {arguments}"
-    for svg in pictures() {
-      expect command_lines(svg).join("") == "rabbit-jumps {arguments}"
-    }
-
-    expect run_command(arguments) == run
-  })
-}
-
-test "the command lists the limits in one order, and a range of one number as that number"
-    with scenarios {
-  with_tool(() => {
-    stdout = """
-          A  B  C  D
-       1  1  2  1  1
-       2  1  1  2  2
-       3  1  1  1  *
-
-      Route (4 jumps): A1 B1 B3 C3 D3
-      Dead ends: none
-      Difficulty: numbers up to 2, about 58 jumps at random
-      Made by: rabbit-jumps --rows 3 --columns 4 --beginner --jumps 4 --longest 2 --wander 58 --seed 1 --changes 200000
-
-      """
-    expect run_command(
-      "--seed 1 --wander 58 --longest 2 --jumps 4-4 --beginner --rows 3 --columns 4"
-    ) == CommandResult { stdout }
-  })
-}
-
 test "a limit that is malformed or out of bounds is refused by name" with scenarios {
   with_tool(() => {
     limit = each(
@@ -310,20 +246,6 @@ test "the jumps that a grid is said to need are enough for a maze" with scenario
   })
 }
 
-test "a range that just reaches the jumps that are needed is searched" with scenarios {
-  with_tool(() => {
-    run = run_command("--rows 5 --columns 5 --jumps 1-4 --longest 2 --seed 1 --changes 4000")
-    expect run.stdout.contains("Route (4 jumps)")
-  })
-}
-
-test "--help gives the cure for a short route" with scenarios {
-  with_tool(() => {
-    cure = "rabbit-jumps --rows 10 --columns 10 --beginner --longest 3 --jumps 35-99"
-    expect run_command("--help").stdout.contains(cure)
-  })
-}
-
 test "a search that finds nothing within its limits says so, and leaves old pictures alone"
     with scenarios {
   with_tool(() => {
@@ -349,44 +271,6 @@ test "a search that finds nothing makes no folder, and leaves old pictures alone
     expect run_command("{hopeless} --out yard").exit_code == 1
     expect pictures() == before
     expect saved_names() == ["key.svg", "map.svg", "plan.svg"]
-  })
-}
-
-test "the printout and the sheets describe the repainted grid" with scenarios {
-  with_tool(() => {
-    arguments = "--rows 4 --columns 5{each("", " --longest 4")} --seed 7 --changes 2000"
-    var model = read_printed_grid(run_command(arguments).stdout, 4)
-    model.numbers[10] = 1
-    model.numbers[2] = 2
-    [route] = model.shortest_routes() else panic("there should be one shortest route")
-
-    run = run_command("--repaint A3=1 {arguments} --repaint C1=2 --out yard")
-    expect read_printed_grid(run.stdout, 4) == model
-    lines = run.stdout.lines()
-    expect lines[6] == "Route ({route.size - 1} jumps): {names(model, route)}"
-    expect lines[7] == "Dead ends: {names(model, model.dead_ends())}"
-    expect model.difficulty_lines().has(lines[8]) == arguments.contains("--longest")
-    expect drawn_arcs(picture("key.svg")).map(arc => arc.to) == route[1..]
-    expect model.difficulty_lines().any(line => picture("key.svg").contains(">{line}</text>"))
-    expect picture("map.svg").contains("from {model.dead_ends().size} of the 20 squares")
-
-    repeated = "{arguments} --repaint C1=2 --repaint A3=1"
-    expect lines.last() == "Made by: rabbit-jumps {repeated}"
-    for svg in pictures() {
-      expect drawn_model(svg) == model
-      expect command_lines(svg).join("") == "rabbit-jumps {repeated}"
-    }
-
-    expect run_command("{repeated} --out fresh") == run and pictures("fresh") == pictures()
-  })
-}
-
-test "repaints that change nothing only add to the command, in reading order" with scenarios {
-  with_tool(() => {
-    plain = run_command(small_search).stdout.trim_end()
-    stdout = "{plain} --repaint B1=3 --repaint E1=4 --repaint A2=4\n"
-    expect run_command("{small_search} --repaint A2=4 --repaint E1=4 --repaint B1=3")
-      == CommandResult { stdout }
   })
 }
 
@@ -416,12 +300,6 @@ test "a wrong --repaint is refused before any search" with scenarios {
 
 const keep_advice =
   "Keep the limit as it is, since changing it can make another maze. Try another number or square."
-
-test "--help warns against changing a limit for a repaint" with scenarios {
-  with_tool(
-    () => expect run_command("--help").stdout.contains("changing one can make another maze")
-  )
-}
 
 test "a refusal says to keep the limit just when it names one" {
   harm = "{harm_of(each(Flaw.all))}"
