@@ -1,12 +1,12 @@
 import cli
 import io
-import system
 import ./board { Grid, Side }
 import ./key
-import ./limits { JumpRange, Limits, Longest, MostWander, no_limits }
-import ./maze { Flaw, Maze }
+import ./limits { JumpRange, Limits, Longest, MostWander }
+import ./maze { Maze }
 import ./plan
 import ./recipe { Recipe }
+import ./refusal { Refusal, check_before_search }
 import ./repaint { Repaint }
 import ./saving
 import ./search { Changes, Request }
@@ -79,66 +79,24 @@ fn save_pictures(path: Path, made: Maze, recipe: Recipe) {
   )
 }
 
-fn nothing_found(limits: Limits) -> LogLine {
-  if limits == no_limits {
-    "rabbit-jumps: no maze was found. Try more --changes, or a larger grid."
-  } else {
-    "rabbit-jumps: no maze was found within these limits. Loosen them, or try more --changes."
+fn make_and_show(options: Options) {
+  recipe = options.recipe()
+  check_before_search(recipe, is_seed_given: options.seed is not none)
+
+  found = search.make_maze(recipe.request) else fail Refusal.nothing_found(recipe.request.limits)
+  made = repaint.apply(found, recipe.repaints) catch flaw { fail Refusal.spoiled(flaw) }
+  if options.out is some(folder) {
+    save_pictures(folder.path(), made, recipe) catch e { fail Refusal.not_saved(e) }
   }
-}
 
-// The search follows the limits, so with another it needn't find the maze that was painted.
-const keep_the_limit: LogLine =
-  "Keep the limit as it is, since changing it can make another maze. Try another number or square."
-
-table harm_of(flaw: Flaw) -> LogLine {
-  :unreached_square    => "the carrot or another square couldn't be reached from the rabbit"
-  :tied_routes         => "two routes would tie for the shortest"
-  :traps_a_beginner    => "a beginner could get stuck"
-  :no_dead_end         => "it would have no dead end"
-  :square_with_no_jump => "a square would have no jump"
-  :no_forward_trail    => "it would have no false trail for the rabbit"
-  :no_backward_trail   => "it would have no false trail for someone who works backward"
-  :wrong_jump_count    => "its route wouldn't be within --jumps. {keep_the_limit}"
-  :number_too_large    => "a number would be above --longest. {keep_the_limit}"
-  :wander_too_high     => "its wander would be above --wander. {keep_the_limit}"
+  Console.print(wording.summary(made, recipe))
 }
 
 fn main() -> u8 {
   options = cli.read<Options>("rabbit-jumps") catch e { return cli.report(e) }
-
-  // No such maze exists, so no search could find one.
-  if options.beginner and options.rows == 3 and options.columns == 3 {
-    return io.report(2, "rabbit-jumps: --beginner needs a grid larger than 3 by 3")
+  make_and_show(options) catch refusal {
+    return io.report(refusal.exit().code, "rabbit-jumps: {refusal.message()}")
   }
 
-  recipe = options.recipe()
-  if not recipe.repaints.is_empty() and options.seed is none {
-    return io.report(2, "rabbit-jumps: --repaint needs the --seed of the maze that was painted")
-  }
-
-  repaint.check_fit(recipe.repaints, recipe.request.grid) catch misfit {
-    return io.report(
-      2,
-      "rabbit-jumps: --repaint {system.unquoted_line("{misfit.repaint}")}: {misfit.mistake.message}",
-    )
-  }
-
-  needed = recipe.request.limits.jumps_needed(recipe.request.grid)
-  if options.jumps is some(range) and range.most < needed {
-    return io.report(2, "rabbit-jumps: --jumps is too low: this grid needs at least {needed}")
-  }
-
-  found =
-    search.make_maze(recipe.request) else return io.report(1, nothing_found(recipe.request.limits))
-  made = repaint.apply(found, recipe.repaints) catch flaw {
-    return io.report(1, "rabbit-jumps: --repaint would spoil the maze: {harm_of(flaw)}")
-  }
-
-  if options.out is some(folder) {
-    save_pictures(folder.path(), made, recipe) catch e { return io.report(3, "rabbit-jumps: {e}") }
-  }
-
-  Console.print(wording.summary(made, recipe))
   0
 }
