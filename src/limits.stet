@@ -1,6 +1,5 @@
 // How hard the user allows a maze to be.
-import ./board { Board, Grid, Length, Square, max_length, start }
-import ./walks { is_walk }
+import ./board { Grid, Length, max_length }
 import ./wander { Wander }
 
 pub type JumpCount = Int where 1 <= it <= 99
@@ -45,7 +44,7 @@ pub fn Limits.allows_wander(self, figure: Wander) -> Bool {
   figure is :about(jumps) and jumps <= most
 }
 
-// No maze has fewer jumps. On a square grid, a route of two would leave no backward false trail.
+// No maze has fewer jumps, as fewest_jumps.stet proves.
 pub fn Limits.jumps_needed(self, grid: Grid) -> Size {
   crossing = @jumps_to_cross(grid)
   if grid.rows == grid.columns and crossing == 2 { 3 } else { crossing }
@@ -54,34 +53,4 @@ pub fn Limits.jumps_needed(self, grid: Grid) -> Size {
 // The jumps that it takes to get down and across, if each is as long as it may be.
 pub fn Limits.jumps_to_cross(self, grid: Grid) -> Size {
   (grid.rows - 1).ceil_div(@largest_number()) + (grid.columns - 1).ceil_div(@largest_number())
-}
-
-pub proof fn no_route_is_shorter(limits: Limits, board: Board, route: [Square]) {
-  require is_walk(board, route, start, board.grid.goal())
-  require if limits.longest is some(longest) {
-    every number in board.numbers { number <= longest }
-  }
-
-  claim route.size - 1 >= limits.jumps_to_cross(board.grid)
-
-  no_square_is_reached_sooner(board, limits.largest_number(), route, route.size - 1)
-}
-
-spec fn jumps_to(grid: Grid, largest: Length, square: Square) -> Int {
-  grid.row(square).ceil_div(largest) + grid.column(square).ceil_div(largest)
-}
-
-proof fn no_square_is_reached_sooner(board: Board, largest: Length, route: [Square], at: Int) {
-  require is_walk(board, route, start, board.grid.goal()), 0 <= at < route.size
-  require every number in board.numbers { number <= largest }
-  claim jumps_to(board.grid, largest, route[at]) <= at
-
-  if at > 0 {
-    no_square_is_reached_sooner(board, largest, route, at - 1)
-    prove board.is_jump(route[at - 1], route[at])
-    prove jumps_to(board.grid, largest, route[at])
-        <= jumps_to(board.grid, largest, route[at - 1]) + 1 by {
-      cases largest
-    }
-  }
 }
