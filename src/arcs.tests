@@ -1,8 +1,8 @@
 import random
 import ./key
-import ./marks { covered_heads, covered_labels, covered_numbers, hidden_arcs }
+import ./marks { covered_heads, expect_clear_sheet, expect_clear_writing, hidden_arcs }
 import ./maze { Level, Maze }
-import ./reading { between, expect_clear_lines, points_after }
+import ./reading { between, points_after }
 import ./recipe { Recipe }
 import ./samples { board_of, quick_maze, random_board, shapes, svg_of }
 import ./search { Request }
@@ -72,11 +72,6 @@ test "every arrowhead shows" (grid: Grid, level: Level, seed: u64) {
   for svg in crowded_pictures(grid, level, seed) { expect covered_heads(svg) == [] }
 }
 
-fn expect_clear_writing(svg: Str) {
-  expect covered_labels(svg) == []
-  expect covered_numbers(svg) == []
-}
-
 test "every label and every square's number shows" (grid: Grid, level: Level, seed: u64) {
   for svg in crowded_pictures(grid, level, seed) { expect_clear_writing(svg) }
 }
@@ -89,10 +84,7 @@ test "the pictures stay clear with the long routes and short jumps that limits c
   made =
     Maze.of(board_of(each(sixty_jumps, "222212 112111 222222 211221 222222 22222*")), :standard)
   for drawn in [key.draw(made), trap_map.draw(made)] {
-    svg = svg_of(drawn, made.board.grid)
-    expect covered_heads(svg) == [] and hidden_arcs(svg) == []
-    expect_clear_writing(svg)
-    expect_clear_lines(svg)
+    expect_clear_sheet(svg_of(drawn, made.board.grid))
   }
 }
 

@@ -13,7 +13,7 @@ fn key_of(grid: Grid, level: Level) -> Text {
 test "the arcs and the words give the only shortest route through the drawn numbers" {
   grid = each(shapes)
   svg = key_of(grid, each(Level.all))
-  [route] = drawn_model(svg).shortest_routes() else panic("there should be one shortest route")
+  route = drawn_model(svg).only_shortest_route()
   drawn = drawn_arcs(svg)
   expect drawn.size == route.size - 1 and svg.contains("in {drawn.size} jumps")
   instructions = notes(svg)
@@ -45,7 +45,7 @@ test "the key says how hard the drawn maze is, clear of its other words" {
 
 test "the bright squares are just those of the route" {
   svg = key_of(each(shapes), each(Level.all))
-  [route] = drawn_model(svg).shortest_routes() else panic("there should be one shortest route")
+  route = drawn_model(svg).only_shortest_route()
   for square, tile in tiles(svg) { expect (tile.fill == on_route.fill) == route.has(square) }
 }
 

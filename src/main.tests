@@ -14,7 +14,7 @@ test "the printed answers are right for the printed grid" with scenarios {
     expect run.exit_code == 0 and run.stderr == ""
 
     model = read_printed_grid(run.stdout, 4)
-    [route] = model.shortest_routes() else panic("there should be one shortest route")
+    route = model.only_shortest_route()
     dead_ends = if model.dead_ends().is_empty() { "none" } else { names(model, model.dead_ends()) }
     lines = run.stdout.lines()
     expect lines[0] == "    A  B  C  D  E"
@@ -83,7 +83,7 @@ test "each picture is saved under its own name, so the plan gives nothing away" 
   with_tool(() => {
     command = "--rows 5 --columns 4{each("", " --beginner")} --seed 3 --changes 2000"
     model = read_printed_grid(run_command("{command} --out yard").stdout, 5)
-    [route] = model.shortest_routes() else panic("there should be one shortest route")
+    route = model.only_shortest_route()
 
     plan_svg = picture("plan.svg")
     expect plan_svg.contains("<title>Rabbit Jumps by Number<")

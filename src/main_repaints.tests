@@ -10,7 +10,7 @@ test "the printout and the sheets describe the repainted grid" with scenarios {
     var model = read_printed_grid(run_command(arguments).stdout, 4)
     model.numbers[10] = 1
     model.numbers[2] = 2
-    [route] = model.shortest_routes() else panic("there should be one shortest route")
+    route = model.only_shortest_route()
 
     run = run_command("--repaint A3=1 {arguments} --repaint C1=2 --out yard")
     expect read_printed_grid(run.stdout, 4) == model

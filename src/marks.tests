@@ -1,6 +1,6 @@
 // Reads back what is painted over a picture's squares, to find what a person can still see.
 import vectors { Vec2, vec2 }
-import ./reading { between, labels, tiles }
+import ./reading { between, expect_clear_lines, labels, tiles }
 
 pub type Point = Vec2<F64>
 pub type Kind = line | head | badge
@@ -114,3 +114,16 @@ pub fn covered_numbers(svg: Str) -> List<Int> {
 }
 
 fn is_covered(all: [Mark], middle: Point) -> Bool { all.any(one => one.gap(middle) < 9.0) }
+
+pub fn expect_clear_writing(svg: Str) {
+  expect covered_labels(svg) == []
+  expect covered_numbers(svg) == []
+}
+
+// Nothing that a reader needs is hidden, on the grid or below it.
+pub fn expect_clear_sheet(svg: Str) {
+  expect covered_heads(svg) == []
+  expect hidden_arcs(svg) == []
+  expect_clear_writing(svg)
+  expect_clear_lines(svg)
+}

@@ -49,6 +49,11 @@ pub fn Model.shortest_routes(self) -> List<List<Int>> {
   walks.filter(walk => walk.last() == @goal())
 }
 
+pub fn Model.only_shortest_route(self) -> List<Int> {
+  [route] = @shortest_routes() else panic("there should be one shortest route")
+  route
+}
+
 // The squares that a solver can go on to, who may be working backward from the goal.
 pub fn Model.choices(self, square: Int, is_backward: Bool) -> List<Int> {
   if not is_backward { return @landings(square) }

@@ -138,6 +138,19 @@ fn extents_below_grid(svg: Str) -> List<Extent> {
   extents
 }
 
+// The width and height of the page, in the units that it's drawn in.
+pub fn page_size(svg: Str) -> (F64, F64) {
+  size = between(svg, "viewBox=\"0 0 ", "\"") else panic("a picture has no viewBox")
+  [width, height] =
+    size.words().filter_map(word => word.to_float()) else panic("a viewBox can't be read")
+  (width, height)
+}
+
+// Where the grid's top left corner is on the page.
+pub fn grid_corner(svg: Str) -> (F64, F64) {
+  points_after(svg.cut_text("<text").0, "translate(")[0]
+}
+
 // The width and height at which a picture is shown and printed, in 96ths of an inch.
 pub fn shown_size(svg: Str) -> (F64, F64) {
   tag = svg.cut('>').0
@@ -156,8 +169,8 @@ pub fn command_lines(svg: Str) -> List<Text> {
 
 // All the words below the grid are on the page, and clear of the squares and of each other.
 pub fn expect_clear_lines(svg: Str) {
-  (width, height) = points_after(svg.cut_text("\" width=").0, "viewBox=\"0 0 ")[0]
-  (x, y) = points_after(svg.cut_text("<text").0, "translate(")[0]
+  (width, height) = page_size(svg)
+  (x, y) = grid_corner(svg)
   painted = tiles(svg)
   extents = extents_below_grid(svg)
   expect extents.size > note_groups(svg).size

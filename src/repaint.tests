@@ -1,9 +1,9 @@
 import ./key
 import ./limits { JumpRange, Limits }
-import ./marks { covered_heads, covered_labels, covered_numbers, hidden_arcs }
+import ./marks { expect_clear_sheet }
 import ./maze { Level }
 import ./model { Model }
-import ./reading { drawn_model, expect_clear_lines }
+import ./reading { drawn_model }
 import ./samples { board_of, model_of, quick_maze, shapes }
 import ./trap_map
 
@@ -131,9 +131,7 @@ test "every single repaint of a maze is refused, or gives true answers and clear
       for drawn in [key.draw(made), trap_map.draw(made)] {
         svg = drawn.svg(recipe)
         expect drawn_model(svg) == model
-        expect covered_heads(svg) == [] and hidden_arcs(svg) == []
-        expect covered_labels(svg) == [] and covered_numbers(svg) == []
-        expect_clear_lines(svg)
+        expect_clear_sheet(svg)
       }
     }
   }

@@ -1,8 +1,8 @@
 import ./key
 import ./plan
 import ./reading {
-  command_lines, drawn_name, expect_clear_lines, labels, note_places, points_after, shown_size,
-  tiles,
+  command_lines, drawn_name, expect_clear_lines, grid_corner, labels, note_places, page_size,
+  shown_size, tiles,
 }
 import ./samples { board_of, longest_recipe, quick_maze, random_board, shapes, svg_of }
 import ./trap_map
@@ -34,8 +34,8 @@ test "the rabbit is at the top left, and the carrot at the bottom right" {
 
 test "the squares, labels and notes are on the page, and no note covers another" {
   svg = blank_sheet(Grid { rows: each(3, 10), columns: each(3, 7, 10) }, each(1, 4, 9, 50))
-  (width, height) = points_after(svg.cut_text("\" width=").0, "viewBox=\"0 0 ")[0]
-  (left, top) = points_after(svg.cut_text("<text").0, "translate(")[0]
+  (width, height) = page_size(svg)
+  (left, top) = grid_corner(svg)
   painted = tiles(svg)
   (right, bottom) = (F64(painted[painted.size - 1].x + 50), F64(painted[painted.size - 1].y + 50))
   expect left > 0.0 and top > 0.0 and left + right < width
@@ -72,7 +72,7 @@ fn expect_one_page(svg: Str) {
   expect width <= room_across and height <= room_down
 
   // It's shrunk evenly, to the nearest pixel, and hardly more than it has to be.
-  (full_width, full_height) = points_after(svg.cut_text("\" width=").0, "viewBox=\"0 0 ")[0]
+  (full_width, full_height) = page_size(svg)
   expect (width - height * full_width / full_height).abs() <= 1.0
     or (height - width * full_height / full_width).abs() <= 1.0
   expect width > 0.98 * room_across or height > 0.98 * room_down

@@ -21,7 +21,7 @@ test "each drawn trail is made of real jumps, leaves the route, and loops back" 
   (made, recipe) = quick_maze(each(shapes), each(Level.all))
   svg = draw(made).svg(recipe)
   model = drawn_model(svg)
-  [route] = model.shortest_routes() else panic("there should be one shortest route")
+  route = model.only_shortest_route()
   for arc in drawn_arcs(svg) { expect model.landings(arc.from).has(arc.to) }
 
   forward = drawn_arcs(svg).filter(arc => arc.color == forward_color)
@@ -36,7 +36,7 @@ test "each drawn trail is made of real jumps, leaves the route, and loops back" 
 test "the notes explain the colors, and name the square where each drawn trail begins" {
   (made, recipe) = quick_maze(each(shapes), each(Level.all))
   svg = draw(made).svg(recipe)
-  [route] = drawn_model(svg).shortest_routes() else panic("there should be one shortest route")
+  route = drawn_model(svg).only_shortest_route()
   for square, tile in tiles(svg) { expect (tile.fill == on_route.fill) == route.has(square) }
 
   [forward, backward] =
