@@ -2,7 +2,7 @@ import ./board { Grid }
 import ./limits { JumpRange }
 import ./model { Model }
 import ./rating { rate }
-import ./samples { board_of, model_of, random_board }
+import ./samples { board_of, deep_trap_rows, model_of, random_board }
 
 // Random boards are seldom mazes, so these add every board that is one number away from a maze.
 // Some of those numbers allow no jump.
@@ -99,9 +99,6 @@ test "the limit applies to the rounded wander" {
 }
 
 test "a wander of over a million is above every limit" {
-  board = board_of(
-    "5255774867 6153567241 7821475213 1763131585 8572425182 "
-      + "6875455576 7611415673 1764265235 1762245816 444932451*"
-  )
+  board = board_of(deep_trap_rows)
   expect flaw_of(board, :standard, Limits { wander: 1_000_000 }) == :wander_too_high
 }

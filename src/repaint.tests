@@ -4,7 +4,7 @@ import ./marks { expect_clear_sheet }
 import ./maze { Level }
 import ./model { Model }
 import ./reading { drawn_model }
-import ./samples { board_of, model_of, quick_maze, shapes }
+import ./samples { board_of, model_of, quick_maze, seed_1_rows, shapes }
 import ./trap_map
 
 expect Repaint.read("B4=3") == Repaint { row: 3, column: 1, number: 3 }
@@ -59,9 +59,6 @@ test "a square can't be given twice, even with the same number" {
   expect found_mistake(repaints_of("B4=3 B5=3 C4=3 D2=3"), grid) is none
 }
 
-// This is the maze of --seed 1.
-const yard = "512241 423145 531312 441242 233243 44412*"
-
 fn repainted(
   picture: Str,
   text: Str,
@@ -72,22 +69,22 @@ fn repainted(
 }
 
 test "the named squares change, and the answers are worked out afresh" {
-  made = repainted(yard, "B4=3 F5=5")
+  made = repainted(seed_1_rows, "B4=3 F5=5")
   expect made.board == board_of("512241 423145 531312 431242 233245 44412*")
   expect (made.jump_count(), made.dead_end_count()) == (18, 2)
 }
 
 test "no repaint, or one that a square already has, leaves the maze as it was" {
-  expect repainted(yard, each("", "B4=4", "A1=5 E6=2")) == repainted(yard, "")
-  expect repainted(yard, "").board == board_of(yard)
+  expect repainted(seed_1_rows, each("", "B4=4", "A1=5 E6=2")) == repainted(seed_1_rows, "")
+  expect repainted(seed_1_rows, "").board == board_of(seed_1_rows)
 }
 
 test "a repaint that breaks a rule is refused" {
-  expect repainted(yard, each("B1=2", "E1=5")) fails :unreached_square
-  expect repainted(yard, "C2=1") fails :tied_routes
-  expect repainted(yard, "A4=1") fails :no_dead_end
-  expect repainted(yard, "A2=1") fails :no_forward_trail
-  expect repainted(yard, "A1=2") fails :no_backward_trail
+  expect repainted(seed_1_rows, each("B1=2", "E1=5")) fails :unreached_square
+  expect repainted(seed_1_rows, "C2=1") fails :tied_routes
+  expect repainted(seed_1_rows, "A4=1") fails :no_dead_end
+  expect repainted(seed_1_rows, "A2=1") fails :no_forward_trail
+  expect repainted(seed_1_rows, "A1=2") fails :no_backward_trail
   expect repainted("1213 1213 111*", "A2=3", :beginner) fails :traps_a_beginner
 }
 
@@ -104,11 +101,11 @@ test "a repaint that breaks a limit is refused" {
 }
 
 test "repaints are judged together, and not one at a time" {
-  for alone in ["A1=2", "B2=3"] { expect repainted(yard, alone) fails _ }
-  expect repainted(yard, each("A1=2 B2=3", "B2=3 A1=2")).jump_count() == 5
+  for alone in ["A1=2", "B2=3"] { expect repainted(seed_1_rows, alone) fails _ }
+  expect repainted(seed_1_rows, each("A1=2 B2=3", "B2=3 A1=2")).jump_count() == 5
 
-  for alone in ["A1=1", "B4=1"] { _ = repainted(yard, alone) }
-  expect repainted(yard, "A1=1 B4=1") fails :tied_routes
+  for alone in ["A1=1", "B4=1"] { _ = repainted(seed_1_rows, alone) }
+  expect repainted(seed_1_rows, "A1=1 B4=1") fails :tied_routes
 }
 
 // The search didn't choose these boards, so nothing has steered them away from odd routes.

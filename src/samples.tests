@@ -16,6 +16,15 @@ pub fn board_of(picture: Str) -> Board {
   Board { grid: Grid { rows: rows.size, columns: rows[0].size }, numbers }
 }
 
+// The maze of --seed 1.
+pub const seed_1_rows = "512241 423145 531312 441242 233243 44412*"
+
+// A maze with long false trails from both ends, and a wander of over a million.
+pub const deep_trap_rows = """
+  5255774867 6153567241 7821475213 1763131585 8572425182
+  6875455576 7611415673 1764265235 1762245816 444932451*
+  """
+
 pub fn random_board(grid: Grid, seed: u64) -> Board {
   var rng = random.new(seed)
   Board.random(grid, max_length, edit rng)

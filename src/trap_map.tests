@@ -3,7 +3,7 @@ import ./maze { Level }
 import ./reading {
   drawn_arcs, drawn_model, drawn_name, expect_clear_lines, note_places, notes, tiles,
 }
-import ./samples { board_of, quick_maze, random_board, shapes, svg_of }
+import ./samples { board_of, deep_trap_rows, quick_maze, random_board, seed_1_rows, shapes, svg_of }
 import ./search { Request }
 
 test "the dark squares are just those that lead nowhere" {
@@ -89,11 +89,7 @@ test "the words and the arcs give the same two trails" (grid: Grid, level: Level
 }
 
 test "the words and the arcs agree where a list wraps" {
-  rows = """
-    5255774867 6153567241 7821475213 1763131585 8572425182
-    6875455576 7611415673 1764265235 1762245816 444932451*
-    """
-  made = Maze.of(board_of(rows), :standard)
+  made = Maze.of(board_of(deep_trap_rows), :standard)
   (forward, backward) = drawn_trails(made)
   expect min(forward.size, backward.size) > names_per_line
   expect_listed_trails(made)
@@ -112,7 +108,7 @@ fn drawn_names(svg: Str, squares: [Int]) -> Text {
 }
 
 test "the map of seed 1 lists its two trails" {
-  made = Maze.of(board_of("512241 423145 531312 441242 233243 44412*"), :standard)
+  made = Maze.of(board_of(seed_1_rows), :standard)
   svg = svg_of(draw(made), made.board.grid)
   expect listed_under(svg, forward_color) == "F1 F2 A2 E2 E6 C6 C2 C5 F5 F2"
   expect listed_under(svg, backward_color) == "B2 B1 D1 D2 D4 C4 C3 C1 B1"

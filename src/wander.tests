@@ -1,5 +1,5 @@
 import ./board { Grid }
-import ./samples { board_of, model_of, random_board }
+import ./samples { board_of, deep_trap_rows, model_of, random_board }
 
 // These are the owner's figures.
 expect of(board_of("3111 1222 221*")) == :about(185)
@@ -33,10 +33,6 @@ test "the average is the model's exact fraction, to 14 digits" (grid: Grid, seed
 }
 
 test "the average is as exact where the goal is hardly ever reached" {
-  rows = """
-    5255774867 6153567241 7821475213 1763131585 8572425182
-    6875455576 7611415673 1764265235 1762245816 444932451*
-    """
-  expect_exact_average(board_of(rows))
-  expect of(board_of(rows)) == :over_most_shown
+  expect_exact_average(board_of(deep_trap_rows))
+  expect of(board_of(deep_trap_rows)) == :over_most_shown
 }
