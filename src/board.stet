@@ -3,7 +3,12 @@ import graph { Graph }
 import random
 
 // Up to this size, every number is one digit.
-pub type Side = Int where 3 <= it <= 10
+const max_side = 10
+
+pub type Side = Int where 3 <= it <= max_side
+
+// A row or a column of the largest grid, counted from 0.
+pub type Line = Int where 0 <= it < max_side
 
 // Squares are counted from 0, in reading order.
 pub type Square = Size
@@ -11,9 +16,14 @@ pub type Square = Size
 // How many squares a jump covers.
 pub type Length = Int where 1 <= it <= max_length
 
-pub const max_length = 9
+pub const max_length = max_side - 1
 
 pub const column_letters = "ABCDEFGHIJ"
+
+pub fn column_name(column: Line) -> Str { column_letters[column..=column] }
+
+// Squares are named as in a spreadsheet, so the start is A1.
+pub fn name_at(row: Line, column: Line) -> Text { "{column_name(column)}{row + 1}" }
 
 pub data Grid { rows: Side, columns: Side }
 
@@ -34,6 +44,8 @@ pub fn Grid.goal(self) -> Square {
 
 pub fn Grid.row(self, square: Square) -> Size { square / @columns }
 pub fn Grid.column(self, square: Square) -> Size { square % @columns }
+
+pub fn Grid.square_name(self, square: Square) -> Text { name_at(@row(square), @column(square)) }
 
 // The longest jump from this square that stays on the grid.
 pub fn Grid.longest_jump(self, square: Square) -> Length {

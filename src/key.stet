@@ -4,7 +4,7 @@ import ./arcs { Arc }
 import ./board { Board, Grid }
 import ./maze { Maze }
 import ./sheet { Sheet, off_route, on_route }
-import ./wording { square_name }
+import ./wording
 
 // Arcs take these in turn, which makes one easier to follow where it crosses another.
 const colors: [Str; 5] = ["#c62f3b", "#1c69b8", "#22803f", "#8440b0", "#b85c00"]
@@ -29,7 +29,7 @@ pub fn draw(made: Maze) -> Sheet {
 
 fn instruction(board: Board, jump: Arc) -> Html {
   length = board.number(jump.from) else panic("no jump leaves the goal")
-  (from, to) = (square_name(board.grid, jump.from), square_name(board.grid, jump.to))
+  (from, to) = (board.grid.square_name(jump.from), board.grid.square_name(jump.to))
   """
     <text x="20" y="5" text-anchor="end" font-weight="bold" fill="{jump.color}">{jump.number}</text><text x="32" y="5">{from}, {length} {heading(board.grid, jump)} to {to}</text>
     """

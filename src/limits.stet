@@ -1,10 +1,12 @@
 // How hard the user allows a maze to be.
 import ./board { Grid, Length, max_length }
-import ./wander { Wander }
+import ./wander { Wander, most_shown }
 
 pub type JumpCount = Int where 1 <= it <= 99
-pub type Longest = Int where 2 <= it <= 9
-pub type MostWander = Int where 1 <= it <= 1_000_000
+pub type Longest = Int where 2 <= it <= max_length
+
+// A larger wander has no figure that a limit could be compared with.
+pub type MostWander = Int where 1 <= it <= most_shown
 
 // Both ends are included.
 pub data JumpRange { fewest: JumpCount, most: JumpCount } where fewest <= most

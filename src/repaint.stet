@@ -1,16 +1,11 @@
 // Puts new numbers on some squares of a maze that was already made.
-import ./board { Board, Grid, Length, Square, column_letters }
+import ./board { Board, Grid, Length, Line, Square, column_letters, name_at }
 import ./maze { Maze }
-
-// A row or a column of the largest grid, counted from 0.
-pub type Line = Int where 0 <= it < 10
 
 pub data Repaint { row: Line, column: Line, number: Length }
 
-pub fn Repaint.square_name(self) -> Text { "{column_letters[@column..=@column]}{@row + 1}" }
-
 pub Repaint is Shown {
-  fn text(self) -> Text { "{@square_name()}={@number}" }
+  fn text(self) -> Text { "{name_at(@row, @column)}={@number}" }
 }
 
 pub Repaint is FromText {

@@ -1,9 +1,8 @@
 // What the pictures have in common: the page, the squares, the rabbit and the carrot. A square is
 // 100 units wide, and the grid's top left corner is at the origin.
 import markup
-import ./board { Board, Grid, Square, start }
+import ./board { Board, Grid, Square, column_name, start }
 import ./recipe { Recipe }
-import ./wording
 
 const square_width = 100
 const line_height = 28
@@ -117,9 +116,7 @@ fn placed(x: Int, y: Int, content: Html) -> Html {
 fn edge_labels(grid: Grid) -> List<Html> {
   var labels = List<Html>()
   for column in 0..grid.columns {
-    labels.push(
-      placed(middle(column), label_line + 6, "<text>{wording.column_name(column)}</text>")
-    )
+    labels.push(placed(middle(column), label_line + 6, "<text>{column_name(column)}</text>"))
   }
 
   for row in 0..grid.rows {

@@ -18,7 +18,7 @@ test "the labels at the edges name each square as the words do" {
   svg = blank_sheet(grid)
   for square in 0..grid.size() {
     name = "{Char(u8(65 + square % grid.columns))}{square / grid.columns + 1}"
-    expect drawn_name(svg, square) == name and wording.square_name(grid, square) == name
+    expect drawn_name(svg, square) == name and grid.square_name(square) == name
   }
 }
 

@@ -6,7 +6,6 @@ import ./maze { Maze }
 import ./rating
 import ./sheet { Paint, Sheet, off_route, on_route }
 import ./traps { FalseTrail }
-import ./wording { square_name }
 
 const dead_end = Paint { fill: "#5d596b", number: "white" }
 const forward_color = "#d9480f"
@@ -28,7 +27,7 @@ pub fn draw(made: Maze) -> Sheet {
 
   forward = best_trail(made, made.traps.forward).squares
   backward = best_trail(made, made.traps.backward).squares
-  (turn, origin) = (square_name(grid, forward[0]), square_name(grid, backward[0]))
+  (turn, origin) = (grid.square_name(forward[0]), grid.square_name(backward[0]))
   notes.push(arcs.note(forward_color, "A false trail for the rabbit, after a wrong turn at {turn}"))
   notes.append(listing(grid, forward))
   notes.push(
@@ -56,7 +55,7 @@ pub fn draw(made: Maze) -> Sheet {
 // A trail in words, as a note for each line.
 fn listing(grid: Grid, trail: [Square]) -> List<Html> {
   trail.chunks(names_per_line).map(line => {
-    sheet.plain_note(line.map(square => square_name(grid, square)).join(" "))
+    sheet.plain_note(line.map(square => grid.square_name(square)).join(" "))
   })
 }
 

@@ -1,16 +1,9 @@
 // A maze in words, for the terminal and for the captions of the pictures.
-import ./board { Board, Grid, Square, column_letters }
+import ./board { Board, column_name }
 import ./limits { no_limits }
 import ./maze { Maze }
 import ./recipe { Recipe }
 import ./wander
-
-pub fn column_name(column: Size) -> Str { column_letters[column..=column] }
-
-// Squares are named as in a spreadsheet, so the start is A1.
-pub fn square_name(grid: Grid, square: Square) -> Text {
-  "{column_name(grid.column(square))}{grid.row(square) + 1}"
-}
 
 pub fn difficulty(board: Board) -> Text {
   amount = match wander.of(board) {
@@ -24,10 +17,10 @@ pub fn difficulty(board: Board) -> Text {
 
 pub fn summary(made: Maze, recipe: Recipe) -> Text {
   grid = made.board.grid
-  route = made.route.map(square => square_name(grid, square))
+  route = made.route.map(square => grid.square_name(square))
   var dead_ends = List<Text>()
   for square, is_dead_end in made.is_dead_end {
-    if is_dead_end { dead_ends.push(square_name(grid, square)) }
+    if is_dead_end { dead_ends.push(grid.square_name(square)) }
   }
 
   difficulty_line = if made.limits == no_limits { "" } else { "{difficulty(made.board)}\n" }
