@@ -49,7 +49,7 @@ fn layered(arrows: [Arrow], badges: List<Html>) -> Html {
 // A note that says what an arc of this color is.
 pub fn note(color: Str, meaning: Str) -> Html {
   curve = Curve { from: vec2(0.0, 4.0), control: vec2(8.0, -6.0), to: vec2(25.0, 3.0) }
-  "{layered([arrow(curve, color)], [])}<text x=\"32\" y=\"5\">{meaning}</text>"
+  sheet.marked_note(layered([arrow(curve, color)], []), meaning)
 }
 
 fn Curve.at(self, t: F64) -> Point { @from.mix(@control, t).mix(@control.mix(@to, t), t) }

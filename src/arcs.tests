@@ -91,7 +91,7 @@ test "the pictures stay clear with the long routes and short jumps that limits c
 // A page that shows these arcs on the largest grid.
 fn picture_of(jumps: [Arc]) -> Text {
   grid = Grid { rows: 10, columns: 10 }
-  squares = sheet.squares(random_board(grid, 1), 36, _ => sheet.on_route)
+  squares = sheet.squares(random_board(grid, 1), sheet.small_number_size, _ => sheet.on_route)
   page = sheet.Sheet { title: "", subtitle: "", drawing: "{squares}{draw(grid, jumps)}", notes: [] }
   svg_of(page, grid)
 }

@@ -11,10 +11,8 @@ const colors: [Str; 5] = ["#c62f3b", "#1c69b8", "#22803f", "#8440b0", "#b85c00"]
 
 pub fn draw(made: Maze) -> Sheet {
   jumps = arcs.along(made.route, i => colors[i % colors.size])
-  squares = sheet.squares(made.board, 36, square => if made.route.has(square) {
-    on_route
-  } else {
-    off_route
+  squares = sheet.squares(made.board, sheet.small_number_size, square => {
+    if made.route.has(square) { on_route } else { off_route }
   })
 
   Sheet {
@@ -30,9 +28,8 @@ pub fn draw(made: Maze) -> Sheet {
 fn instruction(board: Board, jump: Arc) -> Html {
   length = board.number(jump.from) else panic("no jump leaves the goal")
   (from, to) = (board.grid.square_name(jump.from), board.grid.square_name(jump.to))
-  """
-    <text x="20" y="5" text-anchor="end" font-weight="bold" fill="{jump.color}">{jump.number}</text><text x="32" y="5">{from}, {length} {heading(board.grid, jump)} to {to}</text>
-    """
+  words = "{from}, {length} {heading(board.grid, jump)} to {to}"
+  sheet.numbered_note(jump.number, jump.color, words)
 }
 
 fn heading(grid: Grid, jump: Arc) -> Str {

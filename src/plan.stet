@@ -24,7 +24,7 @@ table advice_for(level: Level) -> Str? {
 }
 
 pub fn draw(board: Board, level: Level) -> Sheet {
-  drawing = sheet.squares(board, 60, square => {
+  drawing = sheet.squares(board, sheet.large_number_size, square => {
     Paint { fill: if board.number(square) is some(number) { color_of(number) } else { goal_color } }
   })
 

@@ -54,7 +54,9 @@ pub fn Sheet.svg(self, recipe: Recipe) -> Text {
 
   var next_line = notes_top + note_rows * line_height
   if @advice is some(advice) {
-    notes.push("<text class=\"advice\" x=\"{left}\" y=\"{next_line + 5}\">{advice}</text>\n")
+    notes.push(
+      "<text class=\"advice\" x=\"{left}\" y=\"{next_line + note_baseline}\">{advice}</text>\n"
+    )
     next_line += line_height
   }
 
@@ -134,6 +136,10 @@ pub data Paint { fill: Str, number: Str = ink }
 pub const on_route = Paint { fill: "#fdeeba" }
 pub const off_route = Paint { fill: "#f1f0f3", number: "#98959f" }
 
+// Font sizes for a square's number. A small one leaves room for the arcs around it, or the rabbit.
+pub const large_number_size = 60
+pub const small_number_size = 36
+
 // Draws every square with its number.
 pub fn squares(board: Board, font_size: Int, paint_of: fn(Square) -> Paint) -> Html {
   grid = board.grid
@@ -142,7 +148,8 @@ pub fn squares(board: Board, font_size: Int, paint_of: fn(Square) -> Paint) -> H
     paint = paint_of(square)
     face = match board.number(square) {
       none => carrot
-      some(number) if square == start => Html.join([rabbit, digit(number, 36, ink, y: 22)])
+      some(number) if square == start =>
+        Html.join([rabbit, digit(number, small_number_size, ink, y: 22)])
       some(number) => digit(number, font_size, paint.number)
     }
 
@@ -161,12 +168,26 @@ fn digit(number: Int, font_size: Int, color: Str, y: Int = 0) -> Html {
     """
 }
 
-// A note that says what a square of this color is.
-pub fn swatch_note(fill: Str, meaning: Str) -> Html {
-  """
-    <rect y="-11" width="22" height="22" rx="4" fill="{fill}"/><text x="32" y="5">{meaning}</text>
-    """
+// A note's words begin this far from its origin, which leaves room for a mark before them. Their
+// baseline is this far below the mark's middle.
+const note_indent = 32
+const note_baseline = 5
+
+pub fn marked_note(mark: Html, words: Str) -> Html {
+  "{mark}<text x=\"{note_indent}\" y=\"{note_baseline}\">{words}</text>"
 }
 
 // A note with no mark before it, which lines up with the words of the others.
-pub fn plain_note(words: Str) -> Html { "<text x=\"32\" y=\"5\">{words}</text>" }
+pub fn plain_note(words: Str) -> Html { marked_note("", words) }
+
+// A note that says what a square of this color is.
+pub fn swatch_note(fill: Str, meaning: Str) -> Html {
+  marked_note("<rect y=\"-11\" width=\"22\" height=\"22\" rx=\"4\" fill=\"{fill}\"/>", meaning)
+}
+
+pub fn numbered_note(number: Int, color: Str, words: Str) -> Html {
+  numeral: Html = """
+    <text x="20" y="{note_baseline}" text-anchor="end" font-weight="bold" fill="{color}">{number}</text>
+    """
+  marked_note(numeral, words)
+}

@@ -8,7 +8,7 @@ import ./samples { board_of, longest_recipe, quick_maze, random_board, shapes, s
 import ./trap_map
 
 fn blank_sheet(grid: Grid, note_count: Size = 1) -> Text {
-  drawing = squares(random_board(grid, 1), 36, _ => off_route)
+  drawing = squares(random_board(grid, 1), small_number_size, _ => off_route)
   notes = List.filled(note_count, swatch_note(on_route.fill, "A note"))
   svg_of(Sheet { title: "Title", subtitle: "Subtitle", drawing, notes, note_width: 200 }, grid)
 }

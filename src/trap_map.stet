@@ -43,7 +43,7 @@ pub fn draw(made: Maze) -> Sheet {
     arcs.along(backward, _ => backward_color).map(arc => Arc { ..arc, from: arc.to, to: arc.from })
   jumps = arcs.along(forward, _ => forward_color) + traced
 
-  squares = sheet.squares(made.board, 36, square => paint(made, square))
+  squares = sheet.squares(made.board, sheet.small_number_size, square => paint(made, square))
   Sheet {
     title: "Dead ends and false trails",
     subtitle: subtitle(made),

@@ -117,7 +117,7 @@ test "the map of seed 1 lists its two trails" {
 test "even a list of every square wraps between squares, and stays on the page" {
   grid = Grid { rows: each(3, 10), columns: each(3, 6, 10) }
   trail: List<Square> = List.filled_by(grid.size(), square => square)
-  drawing = sheet.squares(random_board(grid, 1), 36, _ => off_route)
+  drawing = sheet.squares(random_board(grid, 1), sheet.small_number_size, _ => off_route)
   svg = svg_of(Sheet { title: "", subtitle: "", drawing, notes: listing(grid, trail) }, grid)
   expect notes(svg).map(note => note.words).join(" ")
     == drawn_names(svg, trail.map(square => Int(square)))
