@@ -1,8 +1,8 @@
 #!/bin/sh
 # Runs the built program, $PROGRAM, with limits and as many changes as a user gets.
-set -eu
+. "$(dirname "$0")/helpers.sh"
 
-# Just one board keeps each of these sets of limits.
+check 'The search finds the only board that keeps each of these sets of limits'
 {
   "$PROGRAM" --rows 3 --columns 4 --jumps 7-7 --longest 9 --seed 1
   "$PROGRAM" --seed 1 --wander 58 --longest 2 --jumps 4 --beginner --rows 3 --columns 4
@@ -48,14 +48,11 @@ Difficulty: numbers up to 2, about 12 jumps at random
 Made by: rabbit-jumps --rows 3 --columns 4 --longest 2 --wander 12 --seed 1 --changes 200000
 END
 
-# The second of those has a wander of 58, so here it is a near miss.
-status=0
-"$PROGRAM" --rows 3 --columns 4 --beginner --jumps 4 --longest 2 --wander 57 --seed 1 > out 2> error || status=$?
-[ "$status" = 1 ]
-[ ! -s out ]
+check 'A wander of 58 is a near miss for a limit of 57'
+exits_with 1 --rows 3 --columns 4 --beginner --jumps 4 --longest 2 --wander 57 --seed 1
 grep -q 'within these limits' error
 
-# A range that begins below the jumps that are needed keeps its maze.
+check 'A range that begins below the jumps that are needed keeps its maze'
 "$PROGRAM" --rows 4 --columns 4 --jumps 2-3 --seed 1 > out
 diff - out <<'END'
     A  B  C  D
@@ -70,24 +67,21 @@ Difficulty: numbers up to 3, about 12 jumps at random
 Made by: rabbit-jumps --rows 4 --columns 4 --jumps 2-3 --seed 1 --changes 200000
 END
 
-# A maze for small children, and the largest grid.
+check 'A maze for small children keeps its limits'
 "$PROGRAM" --beginner --jumps 5-7 --longest 3 --wander 100 --seed 1 > out
 grep -Eq '^Route \([5-7] jumps\)' out
 grep -Eqx 'Difficulty: numbers up to [23], about ([0-9]{1,2}|100) jumps at random' out
+
+check 'The largest grid keeps its limits, and its sheets have the whole command'
 "$PROGRAM" --rows 10 --columns 10 --beginner --jumps 8-12 --longest 4 --wander 500 --seed 1 \
   --out yard > out
 grep -Eq '^Route \((8|9|1[0-2]) jumps\)' out
 grep -Eqx 'Difficulty: numbers up to [2-4], about ([1-4]?[0-9]{1,2}|500) jumps at random' out
 grep -qF ">$(grep '^Difficulty' out)<" yard/key.svg
+command='rabbit-jumps --rows 10 --columns 10 --beginner --jumps 8-12 --longest 4 --wander 500 --seed 1 --changes 200000'
+[ "$(tail -n 1 out)" = "Made by: $command" ]
+sheets_have_command yard "$command"
 
-# The cure for a short route. Without --jumps, this seed gets 10 jumps.
-"$PROGRAM" --rows 10 --columns 10 --beginner --longest 3 --jumps 35-99 --seed 15 > cured
-grep -q '^Route (35 jumps)' cured
-
-# A command that wraps on a sheet still reads as the whole command.
-for name in plan key map; do
-  python3 -c "import xml.etree.ElementTree as tree
-last = tree.parse('yard/$name.svg').findall('.//{*}text')[-1]
-print('Made by:', ''.join(last.itertext()))" > command
-  tail -n 1 out | cmp - command
-done
+check 'The cure for a short route works for a seed that gets 10 jumps without it'
+"$PROGRAM" --rows 10 --columns 10 --beginner --longest 3 --jumps 35-99 --seed 15 > out
+grep -q '^Route (35 jumps)' out

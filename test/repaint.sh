@@ -1,7 +1,15 @@
 #!/bin/sh
 # Runs the built program, $PROGRAM, with repaints and as many changes as a user gets.
-set -eu
+. "$(dirname "$0")/helpers.sh"
 
+# Runs a command that should exit with the status that comes first, save nothing and blame --repaint.
+refused() {
+  exits_with "$@" --out yard
+  [ ! -e yard ]
+  grep -q -e --repaint error
+}
+
+check 'The printout describes the repainted grid'
 {
   "$PROGRAM" --seed 1 --repaint B4=3
   "$PROGRAM" --repaint F5=5 --seed 1 --out yard
@@ -71,25 +79,15 @@ Dead ends: A2 C2 E2 A4 C4 E4
 Made by: rabbit-jumps --rows 5 --columns 5 --seed 1 --changes 200000 --repaint C3=2
 END
 
-# Runs a command that should exit with the status that comes first, and blame --repaint.
-refused() {
-  wanted=$1 status=0
-  shift
-  "$PROGRAM" "$@" --out park > out 2> error || status=$?
-  [ "$status" = "$wanted" ]
-  [ ! -s out ]
-  [ ! -e park ]
-  grep -q -e --repaint error
-}
-
+check 'A repaint that is wrong for any maze is a wrong option'
 refused 2 --seed 1 --repaint F6=1
 refused 2 --seed 1 --repaint C3=4 --changes 1000000000
 refused 2 --repaint B4=3
 
-# This would tie two routes.
+check 'A repaint that would tie two routes is refused'
 refused 1 --seed 1 --repaint C2=1
 
-# Each of these would break a limit.
+check 'A repaint that would break a limit is refused, with advice to keep it'
 advice='Keep the limit as it is, since changing it can make another maze. Try another number or square.'
 refused 1 --longest 3 --seed 1 --repaint B1=4
 grep -qF "a number would be above --longest. $advice" error
@@ -98,7 +96,8 @@ grep -qF "its route wouldn't be within --jumps. $advice" error
 refused 1 --wander 300 --seed 1 --repaint B1=1
 grep -qF "its wander would be above --wander. $advice" error
 
-# The most repaints: all 99 squares of the largest grid, given the numbers of another seed's maze.
+check 'The most repaints all take effect, and their command is printed, saved and given back whole'
+# All 99 squares of the largest grid get the numbers of another seed's maze.
 largest='--rows 10 --columns 10 --changes 20000'
 "$PROGRAM" $largest --seed 2 > wanted
 repaints=$(awk 'NR >= 2 && NR <= 11 {
@@ -108,11 +107,6 @@ repaints=$(awk 'NR >= 2 && NR <= 11 {
 [ "$(sed '$d' out)" = "$(sed '$d' wanted)" ]
 command="rabbit-jumps --rows 10 --columns 10 --seed 1 --changes 20000$repaints"
 [ "$(tail -n 1 out)" = "Made by: $command" ]
-for name in plan key map; do
-  [ "$command" = "$(python3 -c "import xml.etree.ElementTree as tree
-print(''.join(tree.parse('yard/$name.svg').findall('.//{*}text')[-1].itertext()))")" ]
-done
-
-# A later save gives that whole command.
+sheets_have_command yard "$command"
 "$PROGRAM" --seed 1 --changes 2000 --out yard > out 2> error
 [ "$(cat error)" = "rabbit-jumps: replacing the sheets of: $command" ]
