@@ -1,11 +1,28 @@
 #!/bin/sh
-# Runs the built program, $PROGRAM, into a folder that has the sheets of another maze.
-set -eu
+# Runs the built program, $PROGRAM, to save over old sheets on a real disk.
+. "$(dirname "$0")/helpers.sh"
 
+check "A save completes the set, and leaves the user's file and nothing else"
+mkdir yard
+echo 'old plan' > yard/plan.svg
+echo 'old key' > yard/key.svg
+echo keep > yard/quote.txt
+"$PROGRAM" --seed 1 --out yard > out
+[ "$(ls -A yard | tr '\n' ' ')" = 'key.svg map.svg plan.svg quote.txt ' ]
+[ "$(cat yard/quote.txt)" = keep ]
+sheets_have_command yard 'rabbit-jumps --rows 6 --columns 6 --seed 1 --changes 200000'
+
+check 'A picture keeps its permissions, and a new one gets the usual ones'
+"$PROGRAM" --seed 1 --changes 2000 --out yard > out
+chmod 600 yard/key.svg
+rm yard/map.svg
+(umask 022 && "$PROGRAM" --seed 2 --changes 2000 --out yard > out)
+ls -l yard/key.svg | grep -q '^-rw-------'
+ls -l yard/map.svg | grep -q '^-rw-r--r--'
+
+check "Old sheets stay if their command can't be given, and the next save gives it"
 "$PROGRAM" --seed 1 --out yard > out
 cp -R yard before
-
-# The sheets stay if their command can't be given.
 if [ -w /dev/full ]; then
   status=0
   "$PROGRAM" --rows 3 --columns 3 --seed 1 --out yard > out 2> /dev/full || status=$?
@@ -19,13 +36,15 @@ diff - error <<'END'
 rabbit-jumps: replacing the sheets of: rabbit-jumps --rows 6 --columns 6 --seed 1 --changes 200000
 END
 
-# A huge file is replaced without being read. This one takes no room on the disk.
+check 'A huge file is replaced without being read'
+"$PROGRAM" --rows 3 --columns 3 --seed 1 --out yard > out
+# This takes no room on the disk.
 python3 -c "open('yard/plan.svg', 'w').truncate(1 << 36)"
 "$PROGRAM" --rows 3 --columns 3 --seed 1 --out yard > out 2> error
 [ ! -s error ]
 
-# A refused repaint leaves a repainted maze's sheets, so the next save gives their command.
-"$PROGRAM" --seed 1 --repaint B2=3 --repaint A1=2 -o park > out
+check "A refused repaint leaves a repainted maze's sheets, so the next save gives their command"
+"$PROGRAM" --seed 1 --repaint B2=3 --repaint A1=2 -o yard > out
 diff - out <<'END'
     A  B  C  D  E  F
  1  2  1  2  2  4  1
@@ -41,14 +60,14 @@ Made by: rabbit-jumps --rows 6 --columns 6 --seed 1 --changes 200000 --repaint A
 END
 
 status=0
-"$PROGRAM" --seed 1 --repaint C2=1 --out park > out 2> error || status=$?
+"$PROGRAM" --seed 1 --repaint C2=1 --out yard > out 2> error || status=$?
 [ "$status" = 1 ]
 [ ! -s out ]
 diff - error <<'END'
 rabbit-jumps: --repaint would spoil the maze: two routes would tie for the shortest
 END
 
-"$PROGRAM" --rows 3 --columns 3 --seed 1 --repaint B1=2 --out park > out 2> error
+"$PROGRAM" --rows 3 --columns 3 --seed 1 --repaint B1=2 --out yard > out 2> error
 diff - out <<'END'
     A  B  C
  1  1  2  1
