@@ -21,7 +21,6 @@
 These are the ones that neither SPEC.md nor README.md gives.
 
 ### The maze
-- The start is the top left square and the goal is the bottom right, so a child steps in and out at the edge.
 - A walk ends when it lands on the goal. Jumping over it doesn't count.
 - The search aims for a route of about two jumps for every five squares, or as near to that as the limits allow, and spends the other squares on early traps. It can fall far short, and a maze that keeps the rules isn't refused for a short route or a weak trap.
 - Up to about 4 by 4 there are few good boards, so different seeds often give the same maze.
