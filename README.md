@@ -118,7 +118,7 @@ None of this is proved. Most of it is tested against a slow model of the game.
 - **The wander.** It's worked out in floating point, and agrees with the true average to 14 digits. The Difficulty line is true of its maze.
 - **The printout and the pictures.** They show the maze and its answers faithfully, after any repaints, and plan.svg gives no answer away. The map's words and its arcs give the same two trails. No false trail is missed, and the score favors those that are deep and early.
 - **Legibility.** No line or badge covers an arrowhead, a label or the middle of a number, no arc lies wholly under another, and each number stands out from its square. The words below the grid stay on the page and clear of each other, by an estimate of the font's widths. Every sheet fits one page, inside margins of half an inch.
-- **What a save leaves on the disk.** Each picture is saved under its own name. A link, a folder, a read-only picture or a full disk leaves the folder as it was. A kill, a power cut, a failing disk or two runs at once leave whole pictures of one maze, and the next save leaves no working file.
+- **What a save leaves on the disk.** Each picture is saved under its own name. A link, a folder, a read-only picture or a disk with no room for the new pictures leaves the folder as it was. A kill, a power cut, a failing disk or two runs at once leave whole pictures of one maze, and the next save leaves no working file.
 - **An old sheet's command.** It's recognized and given whole, however long it is. A save gives each one once and in order, and says nothing of other files.
 
 The rest of legibility is left to the eye. Where many jumps share a row or a column, mostly on the map of a large or narrow grid, arcs can run together for a stretch, and a badge can sit on two arcs or touch another badge. The words below the grid give the same jumps.
